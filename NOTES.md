@@ -1,0 +1,17 @@
+# Notes
+
+## Open questions
+- **Should a site where nothing was counted stop the comparison?** It would make the default size 0,
+  and every site would score 0. For now the comparison is refused, with that site named.
+- **Are two rows for the same species and site two visits, or a mistake?** For now they're added up.
+
+## Rules that must always hold
+1. A site's result is the sum of its species' hypergeometric chances of turning up, however large
+   the counts are.
+2. A site sampled at its full size gets precisely its observed species count, and no site ever gets
+   more.
+3. Every site is compared at the same size, which is the smallest site's total unless I ask for less.
+4. If I ask for more than the smallest site holds, I'm refused and told which site that is.
+5. A species that's marked present without a count stops the comparison. It's never guessed at or
+   left out.
+6. Every individual in my records counts once, for its own site and species.
