@@ -1,0 +1,34 @@
+fn summary(survey: Survey) -> List<Text> {
+  survey.sites.values().map(site => "{site.name}: {site.counts.values()} of {site.total}")
+}
+
+test "counts add up by site and species" {
+  var survey = Survey()
+  survey.add("Wood", "wren", 2)
+  survey.add("Marsh", "wren", 7)
+  survey.add("Wood", "robin", 1)
+  survey.add("Wood", "wren", 3)
+  expect summary(survey) == ["Wood: [5, 1] of 6", "Marsh: [7] of 7"]
+}
+
+test "case, spacing and how an accent is typed don't make a new name" {
+  var survey = Survey()
+  survey.add("Pr\u{e9}", "Parus major", 1)
+  survey.add("PRE\u{301}", " parus \u{a0}major", 1)
+  survey.add("Pr\u{e9}", "Parus minor", 1)
+  expect summary(survey) == ["Pr\u{e9}: [2, 1] of 3"]
+}
+
+test "a species with a count of 0 isn't observed" {
+  var site = Site { name: "Wood" }
+  site.add("wren", 0)
+  site.add("robin", 4)
+  expect site.observed_species() == 1
+}
+
+test "a total that doesn't fit is refused" {
+  var survey = Survey()
+  survey.add("Wood", "wren", Int.max_value())
+  survey.add("Marsh", "wren", 1)
+  expect survey.add("Wood", "robin", 1) fails TooMany {}
+}
