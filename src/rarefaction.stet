@@ -1,0 +1,83 @@
+// Compares sites by the number of species to expect in samples of one size.
+import ./chance { Count }
+import ./survey { Site }
+
+// This is wider than a Count, so that even a request that no site could meet gets its site named.
+pub type Request = i128 where it >= 1, "must be at least 1"
+
+pub type Refusal =
+  | no_sites
+  | empty_site(name: Text)
+  | too_large(requested: Request, name: Text, total: Count)
+
+// `expected` is in units of 10^-18 species, like a Chance.
+pub data Row { site: Text, individuals: Count, observed: Int, expected: i128 }
+pub data Comparison { size: Count, rows: List<Row> }
+
+pub fn compare(sites: [Site], requested: Request?) -> Comparison {
+  claim if sample_size(sites, requested) fails refusal { fails refusal } else { succeeds }
+  claim if succeeds { result.size == sample_size(sites, requested) }
+  claim if succeeds { result.rows.size == sites.size }
+  claim if succeeds {
+    every at, site in sites { result.rows[at] == row_for(site, result.size) }
+  }
+
+  size = sample_size(sites, requested)
+  Comparison { size, rows: sites.map(site => row_for(site, size)) }
+}
+
+fn sample_size(sites: [Site], requested: Request?) -> Count {
+  claim fails == (sites.is_empty() or sites.any(site => site.total < (requested else 1)))
+  claim if succeeds { result >= 1 and sites.all(site => result <= site.total) }
+  claim if succeeds {
+    if requested is some(size) { result == size } else { sites.any(site => result == site.total) }
+  }
+
+  claim if requested is some(size) and sites.all(site => site.total > 0) and not sites.is_empty() {
+    succeeds
+      or fails Refusal.too_large(asked, name, total)
+        and asked == size
+        and sites.any(site => site.name == name and site.total == total)
+        and sites.all(site => total <= site.total)
+  }
+
+  smallest = sites.min_by(site => site.total) else fail Refusal.no_sites
+  if smallest.total == 0 { fail Refusal.empty_site(smallest.name) }
+
+  size = requested else return smallest.total
+  if size > smallest.total { fail Refusal.too_large(size, smallest.name, smallest.total) }
+  Int(size)
+}
+
+fn row_for(site: Site, size: Count) -> Row {
+  require size <= site.total
+  claim result.site == site.name and result.individuals == site.total
+  claim result.observed == site.counts.values().count(count => count > 0)
+  claim 0 <= result.expected <= result.observed * chance.certain
+  claim if size == site.total { result.expected == result.observed * chance.certain }
+
+  Row {
+    site: site.name,
+    individuals: site.total,
+    observed: site.observed_species(),
+    expected: expected_species(site.counts.values(), size, site.total),
+  }
+}
+
+fn expected_species(counts: [Count], size: Count, total: Count) -> i128 {
+  require size <= total
+  claim 0 <= result <= counts.count(count => count > 0) * chance.certain
+  claim if size == total { result == counts.count(count => count > 0) * chance.certain }
+
+  var expected: i128 = 0
+  for at, count in counts {
+    invariant 0 <= expected <= counts[..at].count(each => each > 0) * chance.certain
+    invariant if size == total {
+      expected == counts[..at].count(each => each > 0) * chance.certain
+    }
+
+    expected += chance.of_appearing(count, size, total)
+  }
+
+  expected
+}
