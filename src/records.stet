@@ -1,0 +1,106 @@
+// Reads a survey from CSV that has the columns site, species and count.
+import csv
+import unicode
+import ./chance { Count }
+import ./survey { Survey }
+
+pub data Invalid { line: Size, problem: Problem }
+
+pub type Problem =
+  | bad_csv(csv.ErrorKind)
+  | missing_column(Column)
+  | repeated_column(Column)
+  | wrong_width(cells: Size, expected: Size)
+  | blank(Column)
+  | uncounted(Record)
+  | not_whole(Record)
+  | too_many(site: Text)
+
+pub type Column = site | species | count
+
+// A row's cells, without the spaces around them.
+pub data Record { site: Text, species: Text, count: Text }
+
+// Where the header puts each column.
+type Layout { site: Size, species: Size, count: Size, width: Size }
+
+pub fn read(text: Str) -> Survey {
+  var reader = csv.reader(text, csv.guess_separator(text))
+  read_rows(edit reader) catch e {
+    fail match e {
+      csv.ParseError(error) => Invalid { line: error.line, problem: :bad_csv(error.kind) }
+      Problem(problem) => Invalid { line: reader.line, problem }
+    }
+  }
+}
+
+fn read_rows(edit reader: csv.Reader) -> Survey {
+  var found = Survey()
+  if not next_filled_row(edit reader) { return found }
+  layout = Layout(reader.row)
+  while next_filled_row(edit reader) { add_record(edit found, layout.record(reader.row)) }
+  found
+}
+
+// A spreadsheet saves an empty row as ",,".
+fn next_filled_row(edit reader: csv.Reader) -> Bool {
+  while reader.next() {
+    if reader.row.any(cell => not unicode.trim(cell).is_empty()) { return true }
+  }
+
+  false
+}
+
+fn Layout.new(header: [Text]) -> Layout {
+  names = header.map(name => survey.name_key(name))
+  Layout {
+    site: find_column(names, :site),
+    species: find_column(names, :species),
+    count: find_column(names, :count),
+    width: header.size,
+  }
+}
+
+fn find_column(names: [Text], column: Column) -> Size {
+  if names.count(name => name == column.name) > 1 { fail Problem.repeated_column(column) }
+  names.find_where(name => name == column.name) else fail Problem.missing_column(column)
+}
+
+fn Layout.record(self, row: [Text]) -> Record {
+  // A row that stops before its count lists a species without one, which `parse_count` explains.
+  // Any other width may mean that the cells have shifted, as they do in "Wood,wren,1,200".
+  lacks_count = max(@site, @species) < row.size <= @count
+  if row.size != @width and not lacks_count { fail Problem.wrong_width(row.size, @width) }
+
+  Record {
+    site: unicode.trim(row[@site]),
+    species: unicode.trim(row[@species]),
+    count: if lacks_count { "" } else { unicode.trim(row[@count]) },
+  }
+}
+
+fn add_record(edit found: Survey, record: Record) {
+  claim if not is_number(record.count) { fails and identical(found, old found) }
+
+  if record.site.is_empty() { fail Problem.blank(:site) }
+  if record.species.is_empty() { fail Problem.blank(:species) }
+  count = parse_count(record)
+  found.add(record.site, record.species, count) catch _ { fail Problem.too_many(record.site) }
+}
+
+spec fn is_number(cell: [u8]) -> Bool {
+  cell.size > 0 and every byte in cell { '0' <= byte <= '9' }
+}
+
+// Surveyors mark presence in too many ways to list (x, +, P, a tick, a blank), so a cell with no
+// digit at all is taken for one.
+fn parse_count(record: Record) -> Count {
+  claim if succeeds {
+    is_number(record.count) and result == value_of_digits(record.count, 10)
+  }
+
+  cell = record.count.bytes
+  if not cell.any(byte => byte.is_digit()) { fail Problem.uncounted(record) }
+  if not cell.all(byte => byte.is_digit()) { fail Problem.not_whole(record) }
+  cell.parse_digits(10) else fail Problem.too_many(record.site)
+}

@@ -1,0 +1,78 @@
+fn summary(text: Str) -> List<Text> {
+  read(text).sites.values().map(site => "{site.name}: {site.counts.values()}")
+}
+
+fn problem_in(rows: Str) -> Invalid? {
+  _ = read("site,species,count\n{rows}") catch invalid { return invalid }
+  none
+}
+
+fn wren(count: Str) -> Record { Record { site: "Wood", species: "wren", count } }
+
+expect summary("") == []
+expect summary("site,species,count\n") == []
+
+expect summary("site,species,count\nWood,wren,2\nMarsh,coot,0\nWood,jay,007")
+  == ["Wood: [2, 7]", "Marsh: [0]"]
+
+test "columns are found by name, and others are ignored" {
+  expect summary("Count, date, SPECIES, Site\n3, May, wren, Wood\n4, June, Wren, wood\n")
+    == ["Wood: [7]"]
+}
+
+test "a spreadsheet's export is read" {
+  separator = each(",", ";", "\t")
+  text = "\u{feff}site|species|count\r\n||\r\n\"Wood, east\"|wren|3\r\n\r\n".replace("|", separator)
+  expect summary(text) == ["Wood, east: [3]"]
+}
+
+test "a header needs each column once" {
+  expect read("site,taxon,count\n") fails Invalid { line: 1, problem: :missing_column(:species) }
+  expect read("site,species,count,Count\n") fails Invalid {
+    line: 1,
+    problem: :repeated_column(:count),
+  }
+}
+
+test "a species marked present without a count stops the reading" {
+  mark = each("", "x", "+", "P", "present", "\u{2713}", "NA", "-")
+  expect problem_in("Wood,jay,1\n\nWood,wren, {mark}\nWood,owl,1\n")
+    == Invalid { line: 4, problem: :uncounted(wren(mark)) }
+}
+
+test "so does a row that stops before its count" {
+  expect problem_in("Wood,wren\n") == Invalid { line: 2, problem: :uncounted(wren("")) }
+}
+
+test "a count in another row doesn't excuse a mark" {
+  expect problem_in("Wood,wren,4\nWood,wren,x\n")
+    == Invalid { line: 3, problem: :uncounted(wren("x")) }
+}
+
+test "a count is a whole number" {
+  count = each("-3", "2.5", "10+", ">5", "1e5", "1 200")
+  expect problem_in("Wood,wren,{count}\n") == Invalid { line: 2, problem: :not_whole(wren(count)) }
+}
+
+test "a count or a total that doesn't fit is refused" {
+  expect problem_in("Wood,wren,9223372036854775807\n") is none
+  expect problem_in("Wood,wren,9223372036854775808\n")
+    == Invalid { line: 2, problem: :too_many("Wood") }
+  expect problem_in("Wood,wren,9223372036854775807\nWood,jay,1\n")
+    == Invalid { line: 3, problem: :too_many("Wood") }
+}
+
+test "a malformed row is refused" {
+  expect problem_in("Wood,wren,1,200\n") == Invalid { line: 2, problem: :wrong_width(4, 3) }
+  expect problem_in("Wood\n") == Invalid { line: 2, problem: :wrong_width(1, 3) }
+  expect problem_in(" ,wren,1\n") == Invalid { line: 2, problem: :blank(:site) }
+  expect problem_in("Wood,,1\n") == Invalid { line: 2, problem: :blank(:species) }
+  expect problem_in("\"Wood,wren,1\n") == Invalid { line: 2, problem: :bad_csv(:unclosed_quote) }
+}
+
+test "damaged input is read or refused, and never panics" (position: u16, new_byte: Ascii?) {
+  var input = copy "site,species,count\r\n\"Wood, east\",wren,30\n,,\nMarsh,coot,2\n".bytes
+  index = Int(position) % input.size
+  if new_byte is some(byte) { input[index] = byte } else { input.truncate(index) }
+  _ = read(input.utf8_lossy()) catch _ { return }
+}
