@@ -1,0 +1,70 @@
+// The words that the user sees: the table of results, and the reasons for giving none.
+import unicode
+import ./chance
+import ./rarefaction { Comparison, Refusal, Row }
+import ./records { Problem, Record }
+
+type Richness = Decimal(4)
+
+// The richest site comes first. Sites that show the same result keep their order, so that digits
+// nobody can see don't rank them.
+pub fn results(comparison: Comparison) -> Text {
+  var lines: List<List<Text>> = [["Site", "Individuals", "Observed species", "Expected species"]]
+  for row in comparison.rows.sorted_by(row => -rounded(row).units) {
+    lines.push([
+      row.site,
+      row.individuals.with_commas(),
+      row.observed.with_commas(),
+      rounded(row).text().with_commas(),
+    ])
+  }
+
+  title = "Compared at a sample of {individuals(comparison.size)}"
+  "{title}\n\n{unicode.format_table(lines, [:left, :right, :right, :right])}"
+}
+
+fn rounded(row: Row) -> Richness {
+  claim (result.units * (chance.certain / 10_000) - row.expected).abs() <= chance.certain / 20_000
+
+  units = row.expected.div_round(chance.certain / 10_000, :half_up) else never
+  Richness.units(Int(units))
+}
+
+fn individuals(count: Int) -> Text { count.with_noun("individual", "individuals") }
+
+pub fn explain_refusal(refusal: Refusal) -> Text {
+  match refusal {
+    :no_sites => "there are no records to compare"
+    :empty_site(name) =>
+      "site \"{name}\" has no individuals, so there's no sample size that all the sites share. "
+        + "Remove it to compare the others"
+    :too_large(requested, name, total) =>
+      "the records can't support a sample of {requested.text().with_commas()}, since the smallest "
+        + "site, \"{name}\", has only {individuals(total)}"
+  }
+}
+
+pub fn explain_problem(problem: Problem) -> Text {
+  match problem {
+    :bad_csv(kind) => "{kind.message()}"
+    :missing_column(column) =>
+      "there's no \"{column.name}\" column. The first row has to name site, species and count"
+    :repeated_column(column) => "there's more than one \"{column.name}\" column"
+    :wrong_width(cells, expected) =>
+      "the row has {cells.with_noun("cell", "cells")}, but the header has {expected}"
+    :blank(column) => "the {column.name} is blank"
+    :uncounted(record) => explain_uncounted(record)
+    :not_whole(record) =>
+      "the count of {subject(record)} is \"{record.count}\". It has to be a whole number, written "
+        + "in digits alone"
+    :too_many(site) => "site \"{site}\" has more than {individuals(Int.max_value())}"
+  }
+}
+
+fn explain_uncounted(record: Record) -> Text {
+  mark = if record.count.is_empty() { "listed" } else { "marked \"{record.count}\"" }
+  "{subject(record)} is {mark} without a count. Rarefaction samples individuals, so knowing that a "
+    + "species was present isn't enough. Enter how many were counted, or 0 if it was absent"
+}
+
+fn subject(record: Record) -> Text { "\"{record.species}\" at site \"{record.site}\"" }
