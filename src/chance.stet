@@ -8,6 +8,7 @@
 //     t(k) = C(count, k) * C(size, k) / C(total, k)
 //
 // Each term follows from the one before, and they soon vanish, whatever the counts are.
+part proofs/series
 
 pub type Count = Int where it >= 0
 
@@ -20,6 +21,20 @@ pub type Chance = Int where 0 <= it <= certain
 // and the 170th rounds to 0.
 const sure_mean = 48
 
+// The number of ways to draw `size` of `total` individuals, one after another.
+pub spec fn draws(total: Int, size: Int) -> Int {
+  decreases size
+
+  if size <= 0 { 1 } else { total * draws(total - 1, size - 1) }
+}
+
+// Whether `chance` is within `error` of the share of all draws that include the species.
+pub spec fn is_accurate(chance: Int, count: Int, size: Int, total: Int, error: Int) -> Bool {
+  all = draws(total, size)
+  hits = all - draws(total - count, size)
+  all > 0 and (chance - error) * all <= certain * hits <= (chance + error) * all
+}
+
 pub fn of_appearing(count: Count, size: Count, total: Count) -> Chance {
   require count <= total, size <= total
   claim if count == 0 { result == 0 }
@@ -30,16 +45,28 @@ pub fn of_appearing(count: Count, size: Count, total: Count) -> Chance {
   if i128(count) * size >= i128(sure_mean) * total { return certain }
 
   // Rounding can leave the sum just outside the range that the true chance is in.
-  missing = series_from(0, certain, count, size, total).clamp(0, certain)
-  certain - Int(missing)
+  missing = series_from(0, certain, count, size, total)
+  proof series_is_accurate(missing, count, size, total)
+  certain - Int(missing.clamp(0, certain))
 }
 
 // Returns t(k) - t(k + 1) + …, where `term` is t(k). The last three arguments are each k less than
 // they were for t(0).
 fn series_from(k: Int, term: i128, count: Count, size: Count, total: Count) -> i128 {
-  if term == 0 or count == 0 or size == 0 { return term }
+  proved require 0 <= k <= last_term and 0 <= term <= term_limit(k)
+  proved require count <= total and size <= total and count * size <= sure_mean * total
+  claim is_tail(result, k, term, count, size, total)
+
+  proof last_term_is_zero()
+  if term == 0 or count == 0 or size == 0 {
+    proof tail_ends(k, term, count, size, total)
+    return term
+  }
 
   next = term.mul_div(i128(count) * size, i128(k + 1) * total, :floor)
     else panic("every term fits when the mean is below sure_mean")
-  term - series_from(k + 1, next, count - 1, size - 1, total - 1)
+  proof next_term_is_limited(k, term, next, count, size, total)
+  rest = series_from(k + 1, next, count - 1, size - 1, total - 1)
+  proof tail_grows(rest, k, term, next, count, size, total)
+  term - rest
 }
