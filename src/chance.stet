@@ -8,13 +8,16 @@
 //     t(k) = C(count, k) * C(size, k) / C(total, k)
 //
 // Each term follows from the one before, and they soon vanish, whatever the counts are.
-part proofs/series
+part proofs/series, proofs/shortcuts
 
 pub type Count = Int where it >= 0
 
 // Chances are whole numbers of 10^-18, so they add up exactly and in any order.
 pub const certain = 1_000_000_000_000_000_000
 pub type Chance = Int where 0 <= it <= certain
+
+// How far a Chance is proved to be from the exact one, at most.
+pub const max_error = 4000
 
 // A sample that holds m of a species on average misses it with a chance below e^-m, which from here
 // on is too small for a Chance to show. Below this, t(k) < 48^k / k!, so every term fits in an i128
@@ -37,9 +40,13 @@ pub spec fn is_accurate(chance: Int, count: Int, size: Int, total: Int, error: I
 
 pub fn of_appearing(count: Count, size: Count, total: Count) -> Chance {
   require count <= total, size <= total
+  claim is_accurate(result, count, size, total, max_error)
+  claim never panics except ["deep recursion"]
+  claim terminates
   claim if count == 0 { result == 0 }
   claim if count > 0 and size == total { result == certain }
 
+  proof shortcuts_are_accurate(count, size, total)
   if count == 0 { return 0 }
   if size > total - count { return certain }  // The other species are too few to fill the sample.
   if i128(count) * size >= i128(sure_mean) * total { return certain }
@@ -56,6 +63,8 @@ fn series_from(k: Int, term: i128, count: Count, size: Count, total: Count) -> i
   proved require 0 <= k <= last_term and 0 <= term <= term_limit(k)
   proved require count <= total and size <= total and count * size <= sure_mean * total
   claim is_tail(result, k, term, count, size, total)
+  claim never panics except ["deep recursion"]
+  decreases last_term - k
 
   proof last_term_is_zero()
   if term == 0 or count == 0 or size == 0 {
@@ -63,10 +72,22 @@ fn series_from(k: Int, term: i128, count: Count, size: Count, total: Count) -> i
     return term
   }
 
-  next = term.mul_div(i128(count) * size, i128(k + 1) * total, :floor)
-    else panic("every term fits when the mean is below sure_mean")
+  proof next_term_fits(k, term, count, size, total)
+  next = scaled(term, i128(count) * size, i128(k + 1) * total)
   proof next_term_is_limited(k, term, next, count, size, total)
   rest = series_from(k + 1, next, count - 1, size - 1, total - 1)
+  proof tail_is_bounded(rest, k + 1, next, count - 1, size - 1, total - 1)
   proof tail_grows(rest, k, term, next, count, size, total)
   term - rest
+}
+
+// `mul_div` only promises an answer for a fraction of at most 1, so the whole part is done apart.
+fn scaled(term: i128, numerator: i128, denominator: i128) -> i128 {
+  proved require term >= 0 and numerator >= 0 and denominator >= 1
+  proved require term * numerator < (1 << 125) * denominator
+  claim result >= 0 and result * denominator <= term * numerator < (result + 1) * denominator
+  claim never panics
+
+  part = term.mul_div(numerator % denominator, denominator, :floor) else never
+  term * (numerator / denominator) + part
 }

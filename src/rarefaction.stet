@@ -53,6 +53,7 @@ fn row_for(site: Site, size: Count) -> Row {
   require size <= site.total
   claim result.site == site.name and result.individuals == site.total
   claim result.observed == site.counts.values().count(count => count > 0)
+  claim is_accurate(result.expected, site.counts.values(), size, site.total)
   claim 0 <= result.expected <= result.observed * chance.certain
   claim if size == site.total { result.expected == result.observed * chance.certain }
 
@@ -64,13 +65,23 @@ fn row_for(site: Site, size: Count) -> Row {
   }
 }
 
+// Whether `expected` is the sum of the species' exact chances, give or take `max_error` for each.
+spec fn is_accurate(expected: Int, counts: [Count], size: Int, total: Int) -> Bool {
+  all = chance.draws(total, size)
+  hits = counts.sum(count => all - chance.draws(total - count, size))
+  error = counts.size * chance.max_error
+  (expected - error) * all <= chance.certain * hits <= (expected + error) * all
+}
+
 fn expected_species(counts: [Count], size: Count, total: Count) -> i128 {
   require size <= total
+  claim is_accurate(result, counts, size, total)
   claim 0 <= result <= counts.count(count => count > 0) * chance.certain
   claim if size == total { result == counts.count(count => count > 0) * chance.certain }
 
   var expected: i128 = 0
   for at, count in counts {
+    invariant is_accurate(expected, counts[..at], size, total)
     invariant 0 <= expected <= counts[..at].count(each => each > 0) * chance.certain
     invariant if size == total {
       expected == counts[..at].count(each => each > 0) * chance.certain

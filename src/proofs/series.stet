@@ -43,6 +43,35 @@ proof fn last_term_is_zero() {
   claim term_limit(last_term) == 0 by { unfold term_limit(last_term) 171 }
 }
 
+// The limits rise while k is below sure_mean, and then fall.
+proof fn limit_peaks(k: Int) {
+  require k >= 0
+  claim term_limit(k) <= term_limit(sure_mean)
+  decreases (k - sure_mean).abs()
+
+  if k < sure_mean {
+    limit_peaks(k + 1)
+    mul_monotonic(k + 1, sure_mean, term_limit(k))
+  } else if k > sure_mean {
+    limit_peaks(k - 1)
+    mul_monotonic(sure_mean, k, term_limit(k - 1))
+  }
+}
+
+proof fn next_term_fits(k: Int, term: Int, count: Int, size: Int, total: Int) {
+  require k >= 0, 0 <= term <= term_limit(k)
+  require 1 <= count <= total, 1 <= size <= total, count * size <= sure_mean * total
+  claim term <= 1 << 125
+  claim term * (count * size) < (1 << 125) * ((k + 1) * total)
+
+  prove term_limit(sure_mean) < 1 << 125 by { unfold term_limit(sure_mean) 49 }
+
+  limit_peaks(k)
+  limit_peaks(k + 1)
+  prove term * sure_mean < (1 << 125) * (k + 1)
+  mul_monotonic(count * size, sure_mean * total, term)
+}
+
 proof fn next_term_is_limited(k: Int, term: Int, next: Int, count: Int, size: Int, total: Int) {
   require k >= 0, 0 <= term <= term_limit(k)
   require 1 <= count <= total, 1 <= size <= total, count * size <= sure_mean * total
@@ -115,6 +144,15 @@ proof fn tail_ends(k: Int, term: Int, count: Int, size: Int, total: Int) {
 
   tail_alternates(k, count, size, total)
   tail_is_fraction(k, count, size, total)
+}
+
+proof fn tail_is_bounded(sum: Int, k: Int, term: Int, count: Int, size: Int, total: Int) {
+  require 0 <= k <= last_term, term >= 0, 0 <= count <= total, 0 <= size <= total
+  require is_tail(sum, k, term, count, size, total)
+  claim -last_term <= sum <= term + last_term
+
+  tail_is_fraction(k, count, size, total)
+  mul_monotonic(tail_top(k, count, size, total), tail_bottom(k, size, total), term)
 }
 
 proof fn tail_grows(rest: Int, k: Int, term: Int, next: Int, count: Int, size: Int, total: Int) {

@@ -1,0 +1,94 @@
+part of chance
+
+// Why `of_appearing` may answer without the series.
+
+proof fn shortcuts_are_accurate(count: Int, size: Int, total: Int) {
+  require 0 <= count <= total, 0 <= size <= total
+  claim if count == 0 { is_accurate(0, count, size, total, 0) }
+  claim if size > total - count { is_accurate(certain, count, size, total, 0) }
+  claim if count > 0 and count * size >= sure_mean * total {
+    is_accurate(certain, count, size, total, max_error)
+  }
+
+  draws_are_counts(total, size)
+  draws_are_counts(total - count, size)
+  if count > 0 and size <= total - count and count * size >= sure_mean * total {
+    miss_is_rare(sure_mean, count, size, total)
+    shift_is_power(sure_mean)
+  }
+}
+
+proof fn draws_are_counts(total: Int, size: Int) {
+  require total >= 0, size >= 0
+  claim if size <= total { draws(total, size) > 0 } else { draws(total, size) == 0 }
+  decreases size
+
+  if size > 0 and total > 0 { draws_are_counts(total - 1, size - 1) }
+}
+
+// If a sample holds at least `mean` of a species on average, it misses with a chance of at most
+// 2^-mean.
+proof fn miss_is_rare(mean: Int, count: Int, size: Int, total: Int) {
+  require mean >= 1, count >= 1, 0 <= size <= total - count, count * size >= mean * total
+  claim draws(total - count, size) * Int(2).power(mean) <= draws(total, size)
+
+  base = mean * total
+  miss_shrinks(mean, base, count, size, total)
+  power_grows_with_base(2 * base, base + count * size, mean)
+  power_of_product(2, base, mean)
+  power_grows_with_exponent(base, 0, mean)
+  draws_are_counts(total - count, size)
+  mul_monotonic(
+    (2 * base).power(mean),
+    (base + count * size).power(mean),
+    draws(total - count, size),
+  )
+}
+
+// The chance of a miss is at most (base / (base + count * size))^n.
+proof fn miss_shrinks(n: Int, base: Int, count: Int, size: Int, total: Int) {
+  require n >= 1, count >= 1, 0 <= size <= total - count, base >= n * total
+  claim draws(total - count, size) * (base + count * size).power(n)
+    <= draws(total, size) * base.power(n)
+  decreases size
+
+  if size > 0 {
+    high = base + count * size
+    low = base + count * (size - 1)
+    misses = draws(total - 1 - count, size - 1)
+    miss_shrinks(n, base, count, size - 1, total - 1)
+    draws_are_counts(total - 1 - count, size - 1)
+    one_draw_shrinks(n, low, high, count, total)
+    mul_monotonic((total - count) * high.power(n), total * low.power(n), misses)
+    mul_monotonic(misses * low.power(n), draws(total - 1, size - 1) * base.power(n), total)
+  }
+}
+
+proof fn one_draw_shrinks(n: Int, low: Int, high: Int, count: Int, total: Int) {
+  require n >= 1, 1 <= count <= total, low >= n * total, high == low + count
+  claim (total - count) * high.power(n) <= total * low.power(n)
+
+  bernoulli(n, low, high)
+  power_grows_with_base(0, high, n)
+  mul_monotonic(high.power(n) * (high - n * count), low.power(n) * high, total)
+  mul_monotonic(n * total, high, count * high.power(n))
+  prove (total - count) * high.power(n) * high <= total * low.power(n) * high
+}
+
+// Bernoulli's inequality: (low / high)^n >= 1 - n * (1 - low / high).
+proof fn bernoulli(n: Int, low: Int, high: Int) {
+  require n >= 0, 0 <= low <= high
+  claim high.power(n) * (high - n * (high - low)) <= low.power(n) * high
+  decreases n
+
+  if n > 0 {
+    bernoulli(n - 1, low, high)
+    power_grows_with_base(low, high, n - 1)
+    mul_monotonic(
+      high.power(n - 1) * (high - (n - 1) * (high - low)),
+      low.power(n - 1) * high,
+      high,
+    )
+    mul_monotonic(low.power(n - 1), high.power(n - 1), high * (high - low))
+  }
+}
