@@ -66,7 +66,6 @@ fn series_from(k: Int, term: i128, count: Count, size: Count, total: Count) -> i
   claim never panics except ["deep recursion"]
   decreases last_term - k
 
-  proof last_term_is_zero()
   if term == 0 or count == 0 or size == 0 {
     proof tail_ends(k, term, count, size, total)
     return term

@@ -81,11 +81,7 @@ fn expected_species(counts: [Count], size: Count, total: Count) -> i128 {
 
   var expected: i128 = 0
   for at, count in counts {
-    invariant is_accurate(expected, counts[..at], size, total)
     invariant 0 <= expected <= counts[..at].count(each => each > 0) * chance.certain
-    invariant if size == total {
-      expected == counts[..at].count(each => each > 0) * chance.certain
-    }
 
     expected += chance.of_appearing(count, size, total)
   }

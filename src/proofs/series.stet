@@ -6,8 +6,9 @@ part of chance
 // never magnified, however large the later terms are. For k = 0 that fraction is the chance of a
 // miss.
 
-const last_term = 170
+const last_term = 170  // `term_limit` is 0 by here.
 
+// The most that t(k) can be, since each term is at most sure_mean / k times the one before.
 spec fn term_limit(k: Int) -> Int {
   claim result >= 0
   decreases k
@@ -39,23 +40,13 @@ spec fn is_tail(sum: Int, k: Int, term: Int, count: Int, size: Int, total: Int) 
   (sum - error) * bottom <= term * tail_top(k, count, size, total) <= (sum + error) * bottom
 }
 
-proof fn last_term_is_zero() {
-  claim term_limit(last_term) == 0 by { unfold term_limit(last_term) 171 }
-}
-
 // The limits rise while k is below sure_mean, and then fall.
 proof fn limit_peaks(k: Int) {
   require k >= 0
   claim term_limit(k) <= term_limit(sure_mean)
   decreases (k - sure_mean).abs()
 
-  if k < sure_mean {
-    limit_peaks(k + 1)
-    mul_monotonic(k + 1, sure_mean, term_limit(k))
-  } else if k > sure_mean {
-    limit_peaks(k - 1)
-    mul_monotonic(sure_mean, k, term_limit(k - 1))
-  }
+  if k < sure_mean { limit_peaks(k + 1) } else if k > sure_mean { limit_peaks(k - 1) }
 }
 
 proof fn next_term_fits(k: Int, term: Int, count: Int, size: Int, total: Int) {
@@ -63,8 +54,6 @@ proof fn next_term_fits(k: Int, term: Int, count: Int, size: Int, total: Int) {
   require 1 <= count <= total, 1 <= size <= total, count * size <= sure_mean * total
   claim term <= 1 << 125
   claim term * (count * size) < (1 << 125) * ((k + 1) * total)
-
-  prove term_limit(sure_mean) < 1 << 125 by { unfold term_limit(sure_mean) 49 }
 
   limit_peaks(k)
   limit_peaks(k + 1)
@@ -80,9 +69,6 @@ proof fn next_term_is_limited(k: Int, term: Int, next: Int, count: Int, size: In
   claim (count - 1) * (size - 1) <= sure_mean * (total - 1)
 
   prove term * (count * size) <= term * (sure_mean * total)
-  prove next * (k + 1) <= term * sure_mean
-
-  if size <= sure_mean { mul_monotonic(size - 1, sure_mean, count - 1) }
 }
 
 proof fn bottom_shifts(k: Int, size: Int, total: Int) {
@@ -104,10 +90,12 @@ proof fn first_draw_balances(k: Int, count: Int, size: Int, total: Int) {
     first_draw_balances(k + 1, count - 1, size - 1, total - 1)
     first_draw_balances(k, count, size - 1, total - 1)
     bottom_shifts(k, size, total - 1)
+
+    // One outcome is above `bottom` and the other below it, by amounts that cancel in the claim.
     bottom = tail_bottom(k, size, total - 1)
     shared = size * tail_top(k + 1, count - 1, size - 1, total - 2)
     prove tail_top(k + 1, count - 1, size, total - 1) == bottom + (total - count) * shared
-    prove tail_top(k, count, size, total - 1) == bottom - count * shared
+      and tail_top(k, count, size, total - 1) == bottom - count * shared
   }
 }
 
@@ -131,9 +119,6 @@ proof fn tail_is_fraction(k: Int, count: Int, size: Int, total: Int) {
     tail_is_fraction(k, 0, size - 1, total - 1)
     if count > 0 { tail_is_fraction(k + 1, count - 1, size - 1, total - 1) }
     if count < total { tail_is_fraction(k, count, size - 1, total - 1) }
-    prove count * k * tail_top(k + 1, count - 1, size - 1, total - 1) >= 0
-    prove (total - count) * (k + size) * tail_top(k, count, size - 1, total - 1) >= 0
-    prove count * size * tail_top(k + 1, count - 1, size - 1, total - 1) >= 0
   }
 }
 
@@ -152,7 +137,6 @@ proof fn tail_is_bounded(sum: Int, k: Int, term: Int, count: Int, size: Int, tot
   claim -last_term <= sum <= term + last_term
 
   tail_is_fraction(k, count, size, total)
-  mul_monotonic(tail_top(k, count, size, total), tail_bottom(k, size, total), term)
 }
 
 proof fn tail_grows(rest: Int, k: Int, term: Int, next: Int, count: Int, size: Int, total: Int) {
@@ -171,7 +155,6 @@ proof fn tail_grows(rest: Int, k: Int, term: Int, next: Int, count: Int, size: I
   mul_monotonic(next * divisor, term * (count * size), top)
   mul_monotonic(term * (count * size), (next + 1) * divisor, top)
   mul_monotonic((rest - error) * bottom, next * top, divisor)
-  mul_monotonic((next + 1) * top, (rest + error) * bottom, divisor)
 }
 
 proof fn first_tail_is_miss(count: Int, size: Int, total: Int) {

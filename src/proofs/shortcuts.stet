@@ -11,10 +11,8 @@ proof fn shortcuts_are_accurate(count: Int, size: Int, total: Int) {
   }
 
   draws_are_counts(total, size)
-  draws_are_counts(total - count, size)
   if count > 0 and size <= total - count and count * size >= sure_mean * total {
     miss_is_rare(sure_mean, count, size, total)
-    shift_is_power(sure_mean)
   }
 }
 
@@ -36,7 +34,6 @@ proof fn miss_is_rare(mean: Int, count: Int, size: Int, total: Int) {
   miss_shrinks(mean, base, count, size, total)
   power_grows_with_base(2 * base, base + count * size, mean)
   power_of_product(2, base, mean)
-  power_grows_with_exponent(base, 0, mean)
   draws_are_counts(total - count, size)
   mul_monotonic(
     (2 * base).power(mean),
@@ -55,12 +52,9 @@ proof fn miss_shrinks(n: Int, base: Int, count: Int, size: Int, total: Int) {
   if size > 0 {
     high = base + count * size
     low = base + count * (size - 1)
-    misses = draws(total - 1 - count, size - 1)
     miss_shrinks(n, base, count, size - 1, total - 1)
     draws_are_counts(total - 1 - count, size - 1)
     one_draw_shrinks(n, low, high, count, total)
-    mul_monotonic((total - count) * high.power(n), total * low.power(n), misses)
-    mul_monotonic(misses * low.power(n), draws(total - 1, size - 1) * base.power(n), total)
   }
 }
 
@@ -69,10 +63,7 @@ proof fn one_draw_shrinks(n: Int, low: Int, high: Int, count: Int, total: Int) {
   claim (total - count) * high.power(n) <= total * low.power(n)
 
   bernoulli(n, low, high)
-  power_grows_with_base(0, high, n)
-  mul_monotonic(high.power(n) * (high - n * count), low.power(n) * high, total)
   mul_monotonic(n * total, high, count * high.power(n))
-  prove (total - count) * high.power(n) * high <= total * low.power(n) * high
 }
 
 // Bernoulli's inequality: (low / high)^n >= 1 - n * (1 - low / high).
@@ -83,12 +74,10 @@ proof fn bernoulli(n: Int, low: Int, high: Int) {
 
   if n > 0 {
     bernoulli(n - 1, low, high)
-    power_grows_with_base(low, high, n - 1)
     mul_monotonic(
       high.power(n - 1) * (high - (n - 1) * (high - low)),
       low.power(n - 1) * high,
       high,
     )
-    mul_monotonic(low.power(n - 1), high.power(n - 1), high * (high - low))
   }
 }
