@@ -15,3 +15,14 @@
 5. A species that's marked present without a count stops the comparison. It's never guessed at or
    left out.
 6. Every individual in my records counts once, for its own site and species.
+
+## Other rules
+- Sites are listed richest first. Those that show the same result keep the order of the records.
+- If several sites share the smallest total, a refusal names the first.
+- A site is shown as it was first spelled.
+- Only the first fault in the records is reported.
+- A count with no digit in it, even `NA` or `-`, is taken for a mark of presence and not for 0. It
+  stops the comparison even if another row counts that species at that site.
+- A row with more or fewer cells than the header is refused, so `1,200` isn't read as 1. Empty rows
+  are skipped.
+- A size below 1, or above 2^127 - 1, is a wrong command line.
