@@ -10,8 +10,52 @@ pub type Site {
 }
   claim @total == @counts.values().sum()
 
-// `sites` is keyed by each site's `name_key`, in the order that they were first mentioned.
-pub type Survey { pub readonly sites: Map<Text, Site> = Map() }
+// One count that was added to a Survey, with its names as they were spelled.
+pub data Entry { site: Text, species: Text, count: Int }
+
+// `sites` is keyed by each site's `name_key`.
+pub type Survey {
+  pub readonly sites: Map<Text, Site> = Map(),
+  pub readonly entries: ProofOnly<List<Entry>> = proof_only([]),
+}
+  // Every individual counts once, for its own site and species.
+  claim every site: Text, species: Text {
+    @count_of(site, species) == count_in(@entries, site, species)
+  }
+
+  claim every site: Text { @total_of(site) == total_in(@entries, site) }
+
+  // The sites are those that were mentioned, in that order, and as they were first spelled.
+  claim @sites.values().map(site => site.name) == first_spellings(@entries)
+  claim every key, site in @sites { key == name_key(site.name) }
+  claim every site: Text { @sites.has(site) == mentions(@entries, site) }
+
+spec fn Survey.count_of(self, site_key: Str, species_key: Str) -> Int {
+  if @sites.get(site_key) is some(site) { site.count_of(species_key) } else { 0 }
+}
+
+spec fn Survey.total_of(self, site_key: Str) -> Int { @sites.get(site_key)?.total else 0 }
+
+spec fn count_in(entries: [Entry], site_key: Str, species_key: Str) -> Int {
+  entries.sum(entry => {
+    is_match = name_key(entry.site) == site_key and name_key(entry.species) == species_key
+    if is_match { entry.count } else { 0 }
+  })
+}
+
+pub spec fn total_in(entries: [Entry], site_key: Str) -> Int {
+  entries.sum(entry => if name_key(entry.site) == site_key { entry.count } else { 0 })
+}
+
+spec fn mentions(entries: [Entry], site_key: Str) -> Bool {
+  entries.any(entry => name_key(entry.site) == site_key)
+}
+
+spec fn first_spellings(entries: [Entry]) -> [Text] {
+  last = entries.last() else return []
+  earlier = entries[..entries.size - 1]
+  first_spellings(earlier) + if mentions(earlier, name_key(last.site)) { [] } else { [last.site] }
+}
 
 // The failure for a site whose total doesn't fit in a Count.
 pub data TooMany {}
@@ -23,8 +67,16 @@ pub fn name_key(name: Str) -> Text { unicode.name_key(unicode.words(name).join("
 pub fn Survey.new() -> Survey { Survey {} }
 
 pub fn Survey.add(edit self, site_name: Str, species: Str, count: Count) {
+  claim fails == (total_in(old @entries, name_key(site_name)) + count > Int.max_value())
+  claim if succeeds {
+    @entries == old @entries + [Entry { site: site_name, species, count }]
+  }
+
+  claim if fails { identical(self, old self) }
+
   edit site = @sites.get_or_insert_by(name_key(site_name), () => Site { name: site_name })
   site.add(name_key(species), count)
+  @entries = proof_only(@entries + [Entry { site: site_name, species, count }])
 }
 
 fn Site.add(edit self, species_key: Str, count: Count) {

@@ -31,4 +31,20 @@ test "a total that doesn't fit is refused" {
   survey.add("Wood", "wren", Int.max_value())
   survey.add("Marsh", "wren", 1)
   expect survey.add("Wood", "robin", 1) fails TooMany {}
+  expect survey.sites.values().map(site => site.counts.values()) == [[Int.max_value()], [1]]
+}
+
+// The claims take `name_key` as it is, so only tests notice if it merges names that differ.
+test "other differences do make a new name" {
+  (one, other) = each(
+    ("Plot 1", "Plot 2"),
+    ("Plot 1", "Plot 01"),
+    ("Plot 1 2", "Plot 12"),
+    ("Plot 1.2", "Plot 1-2"),
+    ("Pr\u{e9}", "Pre"),
+    ("Parus major", "major Parus"),
+    ("Parus major", "Parus major major"),
+    ("\u{68ee}", "\u{6797}"),
+  )
+  expect name_key(one) != name_key(other)
 }
