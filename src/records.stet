@@ -2,7 +2,7 @@
 import csv
 import unicode
 import ./chance { Count }
-import ./survey { Survey }
+import ./survey { Entry, Survey }
 
 pub data Invalid { line: Size, problem: Problem }
 
@@ -80,24 +80,39 @@ fn Layout.record(self, row: [Text]) -> Record {
 }
 
 fn add_record(edit found: Survey, record: Record) {
-  claim if not is_number(record.count) { fails and identical(found, old found) }
+  spec count = value_of_digits(record.count, 10)
+  spec is_named = not record.site.is_empty() and not record.species.is_empty()
+  spec total = survey.total_in(old found.entries, survey.name_key(record.site)) + count
+  claim succeeds == (is_named and is_number(record.count) and total <= Int.max_value())
+  claim if succeeds {
+    found.entries
+      == old found.entries + [Entry { site: record.site, species: record.species, count }]
+  }
+
+  claim if fails { identical(found, old found) }
+  claim if is_named and is_mark(record.count) { fails Problem.uncounted(record) }
 
   if record.site.is_empty() { fail Problem.blank(:site) }
   if record.species.is_empty() { fail Problem.blank(:species) }
-  count = parse_count(record)
-  found.add(record.site, record.species, count) catch _ { fail Problem.too_many(record.site) }
+  parsed = parse_count(record)
+  found.add(record.site, record.species, parsed) catch _ { fail Problem.too_many(record.site) }
 }
 
 spec fn is_number(cell: [u8]) -> Bool {
   cell.size > 0 and every byte in cell { '0' <= byte <= '9' }
 }
 
+spec fn is_mark(cell: [u8]) -> Bool {
+  not any byte in cell { '0' <= byte <= '9' }
+}
+
 // Surveyors mark presence in too many ways to list (x, +, P, a tick, a blank), so a cell with no
 // digit at all is taken for one.
 fn parse_count(record: Record) -> Count {
-  claim if succeeds {
-    is_number(record.count) and result == value_of_digits(record.count, 10)
-  }
+  spec written = value_of_digits(record.count, 10)
+  claim succeeds == (is_number(record.count) and written <= Int.max_value())
+  claim if succeeds { result == written }
+  claim if is_mark(record.count) { fails Problem.uncounted(record) }
 
   cell = record.count.bytes
   if not cell.any(byte => byte.is_digit()) { fail Problem.uncounted(record) }
