@@ -4,6 +4,8 @@ import unicode
 import ./chance { Count }
 import ./survey { Entry, Survey }
 
+part records_spec
+
 pub data Invalid { line: Size, problem: Problem }
 
 pub type Problem =
@@ -22,7 +24,11 @@ pub type Column = site | species | count
 pub data Record { site: Text, species: Text, count: Text }
 
 // Where the header puts each column.
-type Layout { site: Size, species: Size, count: Size, width: Size }
+type Layout { header: List<Text>, site: Size, species: Size, count: Size }
+  claim is_header(@header)
+  claim position_of(@header, :site) == @site
+  claim position_of(@header, :species) == @species
+  claim position_of(@header, :count) == @count
 
 pub fn read(text: Str) -> Survey {
   var reader = csv.reader(text, csv.guess_separator(text))
@@ -52,12 +58,15 @@ fn next_filled_row(edit reader: csv.Reader) -> Bool {
 }
 
 fn Layout.new(header: [Text]) -> Layout {
+  claim succeeds == is_header(header)
+  claim if succeeds { result.header == header }
+
   names = header.map(name => survey.name_key(name))
   Layout {
+    header,
     site: find_column(names, :site),
     species: find_column(names, :species),
     count: find_column(names, :count),
-    width: header.size,
   }
 }
 
@@ -67,10 +76,16 @@ fn find_column(names: [Text], column: Column) -> Size {
 }
 
 fn Layout.record(self, row: [Text]) -> Record {
+  claim if row.size == @header.size { succeeds }
+  claim if succeeds { result == record_of(@header, row) }
+  claim if succeeds { row.size == @header.size or result.count.is_empty() }
+
   // A row that stops before its count lists a species without one, which `parse_count` explains.
   // Any other width may mean that the cells have shifted, as they do in "Wood,wren,1,200".
   lacks_count = max(@site, @species) < row.size <= @count
-  if row.size != @width and not lacks_count { fail Problem.wrong_width(row.size, @width) }
+  if row.size != @header.size and not lacks_count {
+    fail Problem.wrong_width(row.size, @header.size)
+  }
 
   Record {
     site: unicode.trim(row[@site]),
