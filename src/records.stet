@@ -1,10 +1,11 @@
 // Reads a survey from CSV that has the columns site, species and count.
 import csv
+import system
 import unicode
 import ./chance { Count }
 import ./survey { Entry, Survey }
 
-part records_spec
+part records_spec, proofs/rows
 
 pub data Invalid { line: Size, problem: Problem }
 
@@ -30,7 +31,21 @@ type Layout { header: List<Text>, site: Size, species: Size, count: Size }
   claim position_of(@header, :species) == @species
   claim position_of(@header, :count) == @count
 
+// What's known from the rows so far. There's no layout until the header has been read.
+type Sheet { layout: Layout? = none, found: Survey = Survey() }
+
 pub fn read(text: Str) -> Survey {
+  spec separator = csv.guess_separator(text)
+
+  // Good records are accepted, and one bad row anywhere is enough to refuse them all.
+  claim if succeeds { csv.rows(text, separator) succeeds }
+  claim if csv.rows(text, separator) returns rows { succeeds == is_valid(rows) }
+
+  // The survey tallies every row once, and nothing else.
+  claim if succeeds and csv.rows(text, separator) returns rows {
+    result.entries == entries_of(rows)
+  }
+
   var reader = csv.reader(text, csv.guess_separator(text))
   read_rows(edit reader) catch e {
     fail match e {
@@ -41,20 +56,54 @@ pub fn read(text: Str) -> Survey {
 }
 
 fn read_rows(edit reader: csv.Reader) -> Survey {
-  var found = Survey()
-  if not next_filled_row(edit reader) { return found }
-  layout = Layout(reader.row)
-  while next_filled_row(edit reader) { add_record(edit found, layout.record(reader.row)) }
-  found
-}
-
-// A spreadsheet saves an empty row as ",,".
-fn next_filled_row(edit reader: csv.Reader) -> Bool {
-  while reader.next() {
-    if reader.row.any(cell => not unicode.trim(cell).is_empty()) { return true }
+  proved require is_plain(reader)
+  claim if succeeds { is_csv_ahead(old reader) }
+  claim every rows: Rows {
+    if are_ahead(rows, old reader) {
+      succeeds == is_valid(rows) and if succeeds { result.entries == entries_of(rows) }
+    }
   }
 
-  false
+  var sheet = Sheet {}
+  spec var done = 0
+  while reader.next() {
+    invariant is_plain(reader) and done >= 0
+    invariant is_csv_ahead(reader) == is_csv_ahead(old reader)
+    invariant every rows: Rows {
+      if are_ahead(rows, old reader) {
+        done <= rows.size and are_ahead(rows[done..], reader) and sheet.has_read(rows[..done])
+      }
+    }
+
+    prove every rows: Rows {
+      if are_ahead(rows, old reader) { done < rows.size and rows[done] == reader.row }
+    }
+
+    sheet.add_row(reader.row)
+    spec done += 1
+  }
+
+  sheet.found
+}
+
+fn Sheet.add_row(edit self, row: [Text]) {
+  claim every rows: Rows {
+    every at in 0..rows.size {
+      if rows[at] == row and (old self).has_read(rows[..at]) {
+        if succeeds { @has_read(rows[..at + 1]) } else { not is_valid(rows) }
+      }
+    }
+  } by {
+    one_more_row(rows, at)
+  }
+
+  // A spreadsheet saves an empty row as ",,".
+  if row.all(cell => unicode.trim(cell).is_empty()) { return }
+  if @layout is some(layout) {
+    add_record(edit @found, layout.record(row))
+  } else {
+    @layout = Layout(row)
+  }
 }
 
 fn Layout.new(header: [Text]) -> Layout {

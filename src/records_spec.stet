@@ -1,6 +1,7 @@
 part of records
 
-// What a table's rows mean, for the claims.
+// What the rows of a CSV file mean. These describe the whole file at once, for the claims on
+// `read`.
 
 spec fn is_header(header: [Text]) -> Bool {
   every column: Column {
@@ -23,4 +24,51 @@ spec fn record_of(header: [Text], row: [Text]) -> Record {
     species: cell_of(header, row, :species),
     count: cell_of(header, row, :count),
   }
+}
+
+spec fn is_filled(row: [Text]) -> Bool {
+  any cell in row { not unicode.trim(cell).is_empty() }
+}
+
+// The header is the first row that isn't empty.
+spec fn header_at(rows: [List<Text>]) -> Int? { rows.find_where(row => is_filled(row)) }
+
+spec fn is_good_row(header: [Text], row: [Text]) -> Bool {
+  record = record_of(header, row)
+  row.size == header.size
+    and not record.site.is_empty()
+    and not record.species.is_empty()
+    and is_number(record.count)
+    and value_of_digits(record.count, 10) <= Int.max_value()
+}
+
+// The count is only capped so that a bad row has an entry too. A good row's is the number written.
+spec fn entry_of(header: [Text], row: [Text]) -> Entry {
+  claim result.count >= 0
+
+  record = record_of(header, row)
+  count = min(value_of_digits(record.count, 10), Int.max_value())
+  Entry { site: record.site, species: record.species, count }
+}
+
+spec fn entries_under(header: [Text], rows: [List<Text>]) -> [Entry] {
+  claim every entry in result { entry.count >= 0 }
+
+  rows.flat_map(row => if is_filled(row) { [entry_of(header, row)] } else { [] })
+}
+
+// One entry for each row below the header that isn't empty.
+spec fn entries_of(rows: [List<Text>]) -> [Entry] {
+  top = header_at(rows) else return []
+  entries_under(rows[top], rows[top + 1..])
+}
+
+// Whether the header and every row below it are good, and each site's total fits in a Count.
+spec fn is_valid(rows: [List<Text>]) -> Bool {
+  top = header_at(rows) else return true
+  is_header(rows[top])
+    and every at in top + 1..rows.size {
+      not is_filled(rows[at]) or is_good_row(rows[top], rows[at])
+    }
+    and every site: Text { survey.total_in(entries_of(rows), site) <= Int.max_value() }
 }
