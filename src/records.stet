@@ -35,7 +35,7 @@ type Layout { header: List<Text>, site: Size, species: Size, count: Size }
 type Sheet { layout: Layout? = none, found: Survey = Survey() }
 
 pub fn read(text: Str) -> Survey {
-  spec separator = csv.guess_separator(text)
+  spec separator = separator_of(text)
 
   // Good records are accepted, and one bad row anywhere is enough to refuse them all.
   claim if succeeds { csv.rows(text, separator) succeeds }
@@ -46,13 +46,31 @@ pub fn read(text: Str) -> Survey {
     result.entries == entries_of(rows)
   }
 
-  var reader = csv.reader(text, csv.guess_separator(text))
+  var reader = csv.reader(text, separator_of(text))
   read_rows(edit reader) catch e {
     fail match e {
       csv.ParseError(error) => Invalid { line: error.line, problem: :bad_csv(error.kind) }
       Problem(problem) => Invalid { line: reader.line, problem }
     }
   }
+}
+
+// The guess goes by the shape of the first rows, so a line of spaces or a heading such as "a;b;c;d"
+// can mislead it. What settles it is which separator gives the header its three columns.
+fn separator_of(text: Str) -> csv.Separator {
+  guess = csv.guess_separator(text)
+  candidates: List<csv.Separator> = [guess, ',', ';', '\t', '|']
+  candidates.first_where(separator => has_header(text, separator)) else guess
+}
+
+fn has_header(text: Str, separator: csv.Separator) -> Bool {
+  var reader = csv.reader(text, separator), sheet = Sheet {}
+  while sheet.layout is none {
+    if not (reader.next() catch _ { false }) { return false }
+    sheet.add_row(reader.row) catch _ { return false }
+  }
+
+  true
 }
 
 fn read_rows(edit reader: csv.Reader) -> Survey {

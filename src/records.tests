@@ -26,6 +26,11 @@ test "a spreadsheet's export is read" {
   expect summary(text) == ["Wood, east: [3]"]
 }
 
+test "a line of spaces or an odd heading doesn't hide the separator" {
+  expect summary(" \nsite|species|count\nWood|wren|3\n") == ["Wood: [3]"]
+  expect summary("site,species,count,a;b;c;d;e\nWood,wren,3,x;y\n") == ["Wood: [3]"]
+}
+
 test "a header needs each column once" {
   expect read("site,taxon,count\n") fails Invalid { line: 1, problem: :missing_column(:species) }
   expect read("site,species,count,Count\n") fails Invalid {
@@ -75,4 +80,40 @@ test "damaged input is read or refused, and never panics" (position: u16, new_by
   index = Int(position) % input.size
   if new_byte is some(byte) { input[index] = byte } else { input.truncate(index) }
   _ = read(input.utf8_lossy()) catch _ { return }
+}
+
+table Separator | text: Str {
+  comma         | ","
+  semicolon     | ";"
+  tab           | "\t"
+  bar           | "|"
+}
+
+type Line = spaces | empty_cells | visit(count: u8, note: List<Separator>)
+
+// The claims on `read` take its choice of separator on trust.
+test "the header's separator is used, whatever the other lines hold" (
+  separator: Separator,
+  above: List<Bool>,
+  lines: List<Line>,
+) {
+  var text = "", total = 0
+  for has_cells in above {
+    text.add(if has_cells { "###\n" } else { " \n" })
+  }
+
+  text.add("site#species#count#note\n")
+  for line in [Line.visit(1, [])] + lines {
+    match line {
+      :spaces => text.add(" \n")
+      :empty_cells => text.add("###\n")
+      :visit(count, note) => {
+        others = note.filter(mark => mark != separator).map(mark => "a{mark.text}")
+        text.add("Wood#wren#{count}#{others.join("")}\n")
+        total += count
+      }
+    }
+  }
+
+  expect summary(text.replace("#", separator.text)) == ["Wood: [{total}]"]
 }
