@@ -46,6 +46,13 @@ pub fn read(text: Str) -> Survey {
     result.entries == entries_of(rows)
   }
 
+  // If the first bad row marks a species without a count, that's the reason that's given.
+  claim if fails invalid and csv.rows(text, separator) returns rows {
+    any at in 0..rows.size {
+      is_first_fault(rows, at) and explains_mark(invalid.problem, rows, at)
+    }
+  }
+
   var reader = csv.reader(text, separator_of(text))
   read_rows(edit reader) catch e {
     fail match e {
@@ -82,6 +89,15 @@ fn read_rows(edit reader: csv.Reader) -> Survey {
     }
   }
 
+  claim every rows: Rows {
+    if are_ahead(rows, old reader) {
+      succeeds
+        or fails Problem(problem) and any at in 0..rows.size {
+          is_first_fault(rows, at) and explains_mark(problem, rows, at)
+        }
+    }
+  }
+
   var sheet = Sheet {}
   spec var done = 0
   while reader.next() {
@@ -108,7 +124,11 @@ fn Sheet.add_row(edit self, row: [Text]) {
   claim every rows: Rows {
     every at in 0..rows.size {
       if rows[at] == row and (old self).has_read(rows[..at]) {
-        if succeeds { @has_read(rows[..at + 1]) } else { not is_valid(rows) }
+        if fails problem {
+          not is_valid(rows) and is_first_fault(rows, at) and explains_mark(problem, rows, at)
+        } else {
+          @has_read(rows[..at + 1])
+        }
       }
     }
   } by {
@@ -143,7 +163,7 @@ fn find_column(names: [Text], column: Column) -> Size {
 }
 
 fn Layout.record(self, row: [Text]) -> Record {
-  claim if row.size == @header.size { succeeds }
+  claim succeeds == (row.size == @header.size or stops_before_count(@header, row))
   claim if succeeds { result == record_of(@header, row) }
   claim if succeeds { row.size == @header.size or result.count.is_empty() }
 

@@ -72,3 +72,27 @@ spec fn is_valid(rows: [List<Text>]) -> Bool {
     }
     and every site: Text { survey.total_in(entries_of(rows), site) <= Int.max_value() }
 }
+
+spec fn is_first_fault(rows: [List<Text>], at: Int) -> Bool {
+  0 <= at < rows.size and is_valid(rows[..at]) and not is_valid(rows[..at + 1])
+}
+
+spec fn stops_before_count(header: [Text], row: [Text]) -> Bool {
+  every column: Column {
+    position_of(header, column) is some(at) and (at < row.size) == (column != :count)
+  }
+}
+
+// If the row at `at` lists a species without a count, whether `problem` says so and names it.
+spec fn explains_mark(problem: Problem, rows: [List<Text>], at: Int) -> Bool {
+  if not 0 <= at < rows.size { return false }
+  top = header_at(rows[..at]) else return true
+  record = record_of(rows[top], rows[at])
+  is_aligned = rows[at].size == rows[top].size or stops_before_count(rows[top], rows[at])
+  is_named = not record.site.is_empty() and not record.species.is_empty()
+  if is_aligned and is_named and is_mark(record.count) {
+    problem == :uncounted(record)
+  } else {
+    true
+  }
+}
