@@ -6,11 +6,24 @@ import ./records { Problem, Record }
 
 type Richness = Decimal(4)
 
-// The richest site comes first. Sites that show the same result keep their order, so that digits
-// nobody can see don't rank them.
+const alignments: List<unicode.Align> = [:left, :right, :right, :right]
+
 pub fn results(comparison: Comparison) -> Text {
+  spec title = "Compared at a sample of " + counted(comparison.size)
+  claim result == title + "\n\n" + unicode.format_table(lines_for(comparison.rows), alignments)
+
+  grid = unicode.format_table(lines_for(comparison.rows), alignments)
+  "Compared at a sample of {individuals(comparison.size)}\n\n{grid}"
+}
+
+fn lines_for(rows: [Row]) -> List<List<Text>> {
+  // Below the headings there's one line for each site, with that site's own figures.
+  claim result.size == rows.size + 1
+  claim result[0] == ["Site", "Individuals", "Observed species", "Expected species"]
+  claim every at, row in ranked(rows) { shows(result[at + 1], row) }
+
   var lines: List<List<Text>> = [["Site", "Individuals", "Observed species", "Expected species"]]
-  for row in comparison.rows.sorted_by(row => -rounded(row).units) {
+  for row in ranked(rows) {
     lines.push([
       row.site,
       row.individuals.with_commas(),
@@ -19,8 +32,25 @@ pub fn results(comparison: Comparison) -> Text {
     ])
   }
 
-  title = "Compared at a sample of {individuals(comparison.size)}"
-  "{title}\n\n{unicode.format_table(lines, [:left, :right, :right, :right])}"
+  lines
+}
+
+spec fn shows(line: [Text], row: Row) -> Bool {
+  line.size == 4
+    and line[0] == row.site
+    and line[1] == decimal_with_commas(row.individuals)
+    and line[2] == decimal_with_commas(row.observed)
+    and line[3] == rounded(row).text().with_commas()
+}
+
+// The richest site comes first. Sites that show the same result keep their order, so that digits
+// nobody can see don't rank them.
+fn ranked(rows: [Row]) -> List<Row> {
+  claim is_permutation(result, rows)
+  claim every at in 1..result.size { rounded(result[at - 1]) >= rounded(result[at]) }
+  claim keeps_ties(result, rows, (a, b) => rounded(a) > rounded(b))
+
+  rows.sorted_by(row => -rounded(row).units)
 }
 
 fn rounded(row: Row) -> Richness {
@@ -31,6 +61,10 @@ fn rounded(row: Row) -> Richness {
 }
 
 fn individuals(count: Int) -> Text { count.with_noun("individual", "individuals") }
+
+spec fn counted(count: Int) -> [u8] {
+  decimal_with_commas(count) + if count == 1 { " individual" } else { " individuals" }
+}
 
 pub fn explain_refusal(refusal: Refusal) -> Text {
   match refusal {
