@@ -37,6 +37,15 @@ The size is the smallest site's total, unless `--size` (or `-n`) asks for less:
 With no file, or `-`, it reads standard input. It exits with 1 if the records or the size are refused,
 2 for a wrong command line or a file that can't be read, and 3 if the output couldn't be written.
 
+## What a figure promises
+
+A figure is within 0.00005 of the exact formula's result, plus 4 × 10⁻¹⁵ for each species observed. So
+it's the exact result rounded to four places, unless that's halfway between two figures, or within
+that tiny margin of halfway. Then it may be either of the two. In a sample of 3, the counts 31 and 1
+give exactly 1.09375, shown as 1.0938, while 2, 9, 8, 12 and 3 give exactly 2.34375, shown as 2.3437.
+
+Sites are ranked by the figures shown, so a gap of 0.0001 doesn't always mean that one is richer.
+
 ## The records
 
 - The file is CSV in UTF-8, separated by commas, semicolons, tabs or bars. Its first row names the
@@ -52,7 +61,7 @@ on average, at a huge site, which takes about a tenth of a millisecond.
 ## What's proved, and what's tested
 
 Proved, for any counts once they're tallied:
-- A site's result is within 4 × 10⁻¹⁵ per listed species of the exact formula's, before it's rounded to
+- A site's result is within 4 × 10⁻¹⁵ per observed species of the exact formula's, before it's rounded to
   four places. Working out a chance never overflows.
 - At a site's full size, its result is precisely its observed species count, and it's never more.
 - Every site is compared at one size: the one requested, or else the smallest total. The comparison

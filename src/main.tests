@@ -57,6 +57,21 @@ test "a smaller size can be chosen, and a tie keeps the records' order" with sce
   })
 }
 
+// README.md gives these two. They're exactly 2.34375 and 1.09375.
+test "a result that's exactly halfway may be rounded down or up" with scenarios {
+  records = "site,species,count\nUp,a,31\nUp,b,1\nDown,a,2\nDown,b,9\nDown,c,8\nDown,d,12\nDown,e,3"
+  with_tool(() => {
+    expect run_command("-n 3", input: records).stdout == """
+      Compared at a sample of 3 individuals
+
+      Site  Individuals  Observed species  Expected species
+      Down           34                 5            2.3437
+      Up             32                 2            1.0938
+
+      """
+  })
+}
+
 test "a larger size is refused, with the smallest site named" with scenarios {
   (size, shown) =
     each(("21", "21"), ("71", "71"), ("10000000000000000000", "10,000,000,000,000,000,000"))

@@ -1,8 +1,11 @@
 // The words that the user sees: the table of results, and the reasons for giving none.
 import unicode
 import ./chance
-import ./rarefaction { Comparison, Refusal, Row }
+import ./rarefaction { Comparison, Refusal, Request, Row }
 import ./records { Problem, Record }
+import ./survey { Site }
+
+part proofs/figures
 
 type Richness = Decimal(4)
 

@@ -16,7 +16,7 @@ proof fn shortcuts_are_accurate(count: Int, size: Int, total: Int) {
   }
 }
 
-proof fn draws_are_counts(total: Int, size: Int) {
+pub proof fn draws_are_counts(total: Int, size: Int) {
   require total >= 0, size >= 0
   claim if size <= total { draws(total, size) > 0 } else { draws(total, size) == 0 }
   decreases size

@@ -1,0 +1,50 @@
+part of report
+
+// What a shown figure promises. The limits are written out, as in README.md, so that a change to
+// the constants in chance.stet can't loosen them.
+pub proof fn figures_are_accurate(sites: [Site], requested: Request?) {
+  claim if rarefaction.compare(sites, requested) returns comparison {
+    every at, site in sites {
+      is_fair_figure(rounded(comparison.rows[at]).units, site, comparison.size)
+    }
+  }
+
+  if rarefaction.compare(sites, requested) returns comparison {
+    prove every at, site in sites {
+      is_fair_figure(rounded(comparison.rows[at]).units, site, comparison.size)
+    } by {
+      rounding_is_fair(comparison.rows[at], site, comparison.size)
+    }
+  }
+}
+
+proof fn rounding_is_fair(row: Row, site: Site, size: Int) {
+  spec counts = site.counts.values()
+  spec most = counts.count(count => count > 0) * chance.certain
+
+  require 0 <= size <= site.total, rarefaction.is_accurate(row.expected, counts, size, site.total)
+  require 0 <= row.expected <= most, size != site.total or row.expected == most
+
+  claim is_fair_figure(rounded(row).units, site, size)
+
+  chance.draws_are_counts(site.total, size)
+  all = chance.draws(site.total, size)
+  shown = rounded(row).units * (chance.certain / 10_000)
+  mul_monotonic(shown - chance.certain / 20_000, row.expected, all)
+  mul_monotonic(row.expected, shown + chance.certain / 20_000, all)
+}
+
+// `units` is in ten-thousandths of a species, and `error` in units of 10^-15. The exact result is
+// `hits / all`.
+spec fn is_fair_figure(units: Int, site: Site, size: Int) -> Bool {
+  counts = site.counts.values()
+  observed = counts.count(count => count > 0)
+  all = chance.draws(site.total, size)
+  hits = counts.sum(count => all - chance.draws(site.total - count, size))
+  shown = units * 100_000_000_000
+  error = 50_000_000_000 + 4 * observed
+  all > 0
+    and (shown - error) * all <= 1_000_000_000_000_000 * hits <= (shown + error) * all
+    and 0 <= units <= observed * 10_000
+    and (size != site.total or units == observed * 10_000)
+}
