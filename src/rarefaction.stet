@@ -41,6 +41,11 @@ fn sample_size(sites: [Site], requested: Request?) -> Count {
         and sites.all(site => total <= site.total)
   }
 
+  claim (fails Refusal.no_sites) == sites.is_empty()
+  claim if sites.any(site => site.total == 0) {
+    fails Refusal.empty_site(name) and sites.any(site => site.name == name and site.total == 0)
+  }
+
   smallest = sites.min_by(site => site.total) else fail Refusal.no_sites
   if smallest.total == 0 { fail Refusal.empty_site(smallest.name) }
 

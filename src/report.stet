@@ -70,6 +70,8 @@ spec fn counted(count: Int) -> [u8] {
 }
 
 pub fn explain_refusal(refusal: Refusal) -> Text {
+  claim if refusal is :empty_site(name) | :too_large(_, name, _) { result.contains(name) }
+
   match refusal {
     :no_sites => "there are no records to compare"
     :empty_site(name) =>
@@ -82,6 +84,12 @@ pub fn explain_refusal(refusal: Refusal) -> Text {
 }
 
 pub fn explain_problem(problem: Problem) -> Text {
+  claim if problem is :uncounted(record) {
+    result.contains(record.species)
+      and result.contains(record.site)
+      and result.contains("without a count")
+  }
+
   match problem {
     :bad_csv(kind) => "{kind.message()}"
     :missing_column(column) =>
