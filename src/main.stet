@@ -16,6 +16,10 @@ data Options {
 Options is cli.Cli { file as "FILE", size as "-n --size SIZE" }
 
 fn read_input(file: cli.FileOrDash?) -> List<u8> {
+  claim if succeeds {
+    any io.Reader.read_all(_, _) returned contents { result == contents }
+  }
+
   reader = io.reader_or_stdin(if file is some(named) { named.path() } else { none })
   reader.read_all()
 }
@@ -28,6 +32,46 @@ fn stop(exit_code: u8, message: Str) -> u8 {
 fn main() -> u8 {
   // No results are printed unless every record was read and the sites could be compared.
   claim before io.write_stdout(_) { records.read returned _ and rarefaction.compare returned _ }
+
+  // Each step is taken once, on what the one before gave, and at the size that was asked for.
+  claim cli.read<Options>.calls.size <= 1 and read_input.calls.size <= 1
+  claim records.read.calls.size <= 1 and rarefaction.compare.calls.size <= 1
+  claim before read_input(file) {
+    any cli.read<Options>(_, _, _, _, _) returned options { identical(file, options.file) }
+  }
+
+  claim before records.read(text) {
+    any read_input(_) returned input { text.bytes == input }
+  }
+
+  claim before rarefaction.compare(sites, size) {
+    any records.read(_) returned survey { identical(sites, survey.sites.values()) }
+      and any cli.read<Options>(_, _, _, _, _) returned options { size == options.size }
+  }
+
+  // What's printed is that comparison, and nothing else but the help.
+  claim before io.write_stdout(output) {
+    any rarefaction.compare(_, _) returned comparison { output == report.results(comparison) }
+  }
+
+  claim io.write_stdout.calls.size <= 1
+  claim never uses Stdout except [cli.read, cli.report, io.write_stdout]
+
+  // No step is left out, and the exit code says whether the table was written.
+  claim after read_input(_) returned input { not is_utf8(input) or records.read called }
+  claim after records.read(_) returned _ { rarefaction.compare called }
+  claim after rarefaction.compare(_, _) returned _ { io.write_stdout called }
+  claim if cli.read<Options> returned _ { (result == 0) == (io.write_stdout returned _) }
+
+  // A refusal is explained.
+  claim if records.read failed _ or rarefaction.compare failed _ { result == 1 }
+  claim after rarefaction.compare(_, _) failed refusal {
+    any stop(_, message) returned _ { message == report.explain_refusal(refusal) }
+  }
+
+  claim after records.read(_) failed invalid {
+    any stop(_, message) returned _ { message.ends_with(report.explain_problem(invalid.problem)) }
+  }
 
   options = cli.read<Options>("rarefy", reject_repeats: true) catch e { return cli.report(e) }
   input = read_input(options.file) catch e { return stop(2, "{e}") }
