@@ -1,4 +1,6 @@
 // rarefy [-n SIZE] [FILE]
+must only panic explicitly
+
 import cli
 import io
 import system

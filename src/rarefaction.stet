@@ -10,8 +10,10 @@ pub type Refusal =
   | empty_site(name: Text)
   | too_large(requested: Request, name: Text, total: Count)
 
-// `expected` is in units of 10^-18 species, like a Chance.
-pub data Row { site: Text, individuals: Count, observed: Int, expected: i128 }
+// This is in units of 10^-18 species, like a Chance. No list has room for more than 2^48 species.
+pub type Expected = i128 where 0 <= it <= (1 << 48) * chance.certain
+
+pub data Row { site: Text, individuals: Count, observed: Int, expected: Expected }
 pub data Comparison { size: Count, rows: List<Row> }
 
 pub fn compare(sites: [Site], requested: Request?) -> Comparison {
@@ -81,6 +83,7 @@ pub spec fn is_accurate(expected: Int, counts: [Count], size: Int, total: Int) -
 
 fn expected_species(counts: [Count], size: Count, total: Count) -> i128 {
   require size <= total
+  proved require every count in counts { count <= total }
   claim is_accurate(result, counts, size, total)
   claim 0 <= result <= counts.count(count => count > 0) * chance.certain
   claim if size == total { result == counts.count(count => count > 0) * chance.certain }

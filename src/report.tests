@@ -1,4 +1,6 @@
-fn row(site: Str, expected: i128) -> Row { Row { site, individuals: 9, observed: 9, expected } }
+fn row(site: Str, expected: rarefaction.Expected) -> Row {
+  Row { site, individuals: 9, observed: 9, expected }
+}
 
 // The claims stop at the library's formatting of a decimal and of a table.
 test "large figures get commas, and the columns widen to fit" {
