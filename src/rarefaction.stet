@@ -17,6 +17,7 @@ pub data Row { site: Text, individuals: Count, observed: Int, expected: Expected
 pub data Comparison { size: Count, rows: List<Row> }
 
 pub fn compare(sites: [Site], requested: Request?) -> Comparison {
+  claim never panics except ["deep recursion"]
   claim if sample_size(sites, requested) fails refusal { fails refusal } else { succeeds }
   claim if succeeds { result.size == sample_size(sites, requested) }
   claim if succeeds { result.rows.size == sites.size }

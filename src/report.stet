@@ -57,6 +57,7 @@ fn ranked(rows: [Row]) -> List<Row> {
 }
 
 fn rounded(row: Row) -> Richness {
+  claim never panics
   claim (result.units * (chance.certain / 10_000) - row.expected).abs() <= chance.certain / 20_000
 
   units = row.expected.div_round(chance.certain / 10_000, :half_up) else never

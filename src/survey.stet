@@ -80,6 +80,7 @@ pub fn Survey.add(edit self, site_name: Str, species: Str, count: Count) {
 }
 
 fn Site.add(edit self, species_key: Str, count: Count) {
+  claim never panics
   claim fails == (old @total + count > Int.max_value())
   claim if succeeds {
     @count_of(species_key) == (old self).count_of(species_key) + count
