@@ -115,6 +115,9 @@ test "other faults in the records are explained" with scenarios {
       "line 1: there's no \"site\" column. The first row has to name site, species and count"
     )
 
+    expect run_command("", input: "site,species,count,count\n")
+      == refusal("line 1: there's more than one \"count\" column")
+
     write_file("latin1.csv", [u8('P'), 'r', 0xe9])
     expect run_command("latin1.csv")
       == refusal("the records aren't UTF-8. Save them as CSV in UTF-8")
@@ -130,7 +133,7 @@ test "a name can't send commands to the terminal" with scenarios {
 
 test "a wrong command line or a missing file exits with 2" with scenarios {
   with_tool(() => {
-    for size in ["0", "-3", "2.5", "ten"] {
+    for size in ["0", "-3", "2.5", "ten", "170141183460469231731687303715884105728", "5 -n 6"] {
       expect run_command("-n {size} birds.csv").exit_code == 2
     }
 
@@ -145,5 +148,114 @@ test "output that's lost exits with 3" with scenarios {
     process = start_command("birds.csv")
     process.close_output()
     expect process.wait_for_exit(1m) == 3
+  })
+}
+
+// ## The whole command against a model
+// The model is written from the spec and the notes, and calls none of the program's code.
+
+type Place = wood | marsh | heath
+type Bird = wren | robin | owl | jay
+type Few = Int where 0 <= it <= 6
+data Visit { place: Place, bird: Bird, count: Few, in_capitals: Bool }
+type Visits = List<Visit> where 1 <= it.size <= 12
+type SmallSize = Int where 1 <= it <= 8
+
+data ModelSite { name: Text, counts: List<Int> }
+
+fn spelled(name: Str, visit: Visit) -> Text {
+  if visit.in_capitals { name.upper_ascii() } else { name }
+}
+
+fn as_csv(visits: [Visit]) -> Text {
+  rows = visits.map(visit => {
+    "{visit.count},May, {spelled(visit.bird.name, visit)},{spelled(visit.place.name, visit)} \n"
+  })
+
+  "count,date,species,site\n{rows.join("")}"
+}
+
+fn model_sites(visits: [Visit]) -> List<ModelSite> {
+  var sites = List<ModelSite>()
+  for at, first in visits {
+    if visits[..at].any(visit => visit.place == first.place) { continue }
+    here = visits.filter(visit => visit.place == first.place)
+    counts =
+      Bird.all.map(bird => here.sum(visit => if visit.bird == bird { Int(visit.count) } else { 0 }))
+    sites.push(ModelSite { name: spelled(first.place.name, first), counts })
+  }
+
+  sites
+}
+
+fn choose(total: Int, size: Int) -> i128 {
+  var ways: i128 = 1
+  for drawn in 0..size { ways = ways * (total - drawn) / (drawn + 1) }
+  ways
+}
+
+// The site's line, as words, for each figure that's nearest to the exact result. There are two
+// only if it's exactly halfway.
+fn nearest_lines(site: ModelSite, size: Int) -> List<List<Text>> {
+  total = site.counts.sum()
+  samples = choose(total, size)
+  var found: i128 = 0
+  for count in site.counts { found += samples - choose(total - count, size) }
+
+  below = Int(found * 10_000 / samples)
+  [below, below + 1]
+    .filter(units => (units * samples - found * 10_000).abs() * 2 <= samples)
+    .map(units => {
+      figure = "{units / 10_000}.{(units % 10_000).zero_pad(4)}"
+      [site.name, "{total}", "{site.counts.count(count => count > 0)}", figure]
+    })
+}
+
+test "the command agrees with a model" (visits: Visits, requested: SmallSize?) with scenarios {
+  sites = model_sites(visits)
+  least = sites.map(site => site.counts.sum()).min() else never
+  smallest = sites.first_where(site => site.counts.sum() == least) else never
+  size = requested else least
+
+  with_tool(() => {
+    run = run_command(if requested is none { "" } else { "-n {size}" }, input: as_csv(visits))
+    if least == 0 {
+      expect run == refusal(
+        "site \"{smallest.name}\" has no individuals, so there's no sample size that all the sites "
+          + "share. Remove it to compare the others"
+      )
+    } else if size > least {
+      expect run == refusal(
+        "the records can't support a sample of {size}, since the smallest site, "
+          + "\"{smallest.name}\", has only {least.with_noun("individual")}"
+      )
+    } else {
+      expect run.exit_code == 0 and run.stderr == ""
+      lines = run.stdout.lines()
+      expect lines[0] == "Compared at a sample of {size.with_noun("individual")}"
+
+      shown: List<List<Text>> = lines[3..].map(line => line.words().map(word => "{word}"))
+      var expected = List<List<Text>>()
+      for site in sites {
+        nearest = nearest_lines(site, size)
+        expected.push(nearest.first_where(line => shown.has(line)) else nearest[0])
+      }
+
+      // Every figure has one digit before the point, so they sort as text.
+      expected.sort_with((a, b) => a[3] > b[3])
+      expect shown == expected
+    }
+  })
+}
+
+test "one mark of presence stops the comparison, wherever it is" (earlier: Visits, later: Visits)
+    with scenarios {
+  records = as_csv(earlier) + "x,May,owl,wood\n" + as_csv(later).lines()[1..].join("\n")
+  with_tool(() => {
+    run = run_command("", input: records)
+    expect run.exit_code == 1 and run.stdout == ""
+    expect run.stderr.starts_with(
+      "rarefy: line {earlier.size + 2}: \"owl\" at site \"wood\" is marked \"x\" without a count."
+    )
   })
 }
