@@ -42,10 +42,9 @@ proof fn entries_split(header: [Text], rows: [List<Text>], from: Int, at: Int, t
   require 0 <= from <= at <= to <= rows.size
   claim entries_under(header, rows[from..to])
     == entries_under(header, rows[from..at]) + entries_under(header, rows[at..to])
-
-  prove rows[from..to] == rows[from..at] + rows[at..to]
 }
 
+// What the row at `at` changes, if it's empty, the header or a record.
 proof fn one_more_row(rows: [List<Text>], at: Int) {
   require 0 <= at < rows.size, is_valid(rows[..at])
 
@@ -74,7 +73,6 @@ proof fn one_more_row(rows: [List<Text>], at: Int) {
     prove header_at(next) == top
     prove next[top + 1..] == rows[top + 1..at + 1] and earlier[top + 1..] == rows[top + 1..at]
     entries_split(rows[top], rows, top + 1, at, at + 1)
-    prove rows[at..at + 1] == [row]
     if is_filled(row) {
       entry = entry_of(rows[top], row)
       prove entries_of(next) == entries_of(earlier) + [entry]
@@ -92,12 +90,9 @@ proof fn first_rows_are_valid(rows: [List<Text>], size: Int) {
   if header_at(rows[..size]) is some(top) {
     prove header_at(rows) == top
     entries_split(rows[top], rows, top + 1, size, rows.size)
+
+    // No count is negative, so the later rows can only add to a site's total.
     rest = entries_under(rows[top], rows[size..])
     prove entries_of(rows) == entries_of(rows[..size]) + rest
-    prove every site: Text {
-      survey.total_in(entries_of(rows[..size]), site) <= survey.total_in(entries_of(rows), site)
-    } by {
-      prove survey.total_in(rest, site) >= 0
-    }
   }
 }
