@@ -60,6 +60,8 @@ fn main() -> u8 {
   claim never uses Stdout except [cli.read, cli.report, io.write_stdout]
 
   // No step is left out, and the exit code says whether the table was written.
+  claim cli.read<Options> called
+  claim after cli.read<Options>(_, _, _, _, _) returned _ { read_input called }
   claim after read_input(_) returned input { not is_utf8(input) or records.read called }
   claim after records.read(_) returned _ { rarefaction.compare called }
   claim after rarefaction.compare(_, _) returned _ { io.write_stdout called }
