@@ -4,6 +4,9 @@
 - **Should a site where nothing was counted stop the comparison?** It would make the default size 0,
   and every site would score 0. For now the comparison is refused, with that site named.
 - **Are two rows for the same species and site two visits, or a mistake?** For now they're added up.
+- **Should a result that's exactly halfway at the fifth place always be rounded the same way?** For
+  now it may go either way, as README.md says. Always rounding it up would also round up a result
+  that's a hair below halfway, unless the sum were worked out in exact fractions.
 
 ## Rules that must always hold
 1. A site's result is the sum of its species' hypergeometric chances of turning up, however large
@@ -20,6 +23,7 @@
 - Sites are listed richest first. Those that show the same result keep the order of the records.
 - If several sites share the smallest total, a refusal names the first.
 - A site is shown as it was first spelled.
+- The separator is one that gives the header its three columns, whatever the other rows hold.
 - Only the first fault in the records is reported.
 - A count with no digit in it, even `NA` or `-`, is taken for a mark of presence and not for 0. It
   stops the comparison even if another row counts that species at that site.

@@ -52,7 +52,7 @@ Sites are ranked by the figures shown, so a gap of 0.0001 doesn't always mean th
   columns `site`, `species` and `count`, in any order. Other columns are ignored.
 - A count is a whole number in plain digits, and 0 means absent. A blank, or a mark such as `x` or
   `present`, stops the comparison with an explanation.
-- Rows for the same species and site add up. Names match whatever their case or spacing.
+- Rows for the same species and site add up. Names match whatever their case or extra spaces.
 - A site may total up to 9,223,372,036,854,775,807 individuals.
 
 A million rows take a few seconds. The slowest case is a species that a sample holds just under 48 of
@@ -60,20 +60,41 @@ on average, at a huge site, which takes about a tenth of a millisecond.
 
 ## What's proved, and what's tested
 
-Proved, for any counts once they're tallied:
-- A site's result is within 4 × 10⁻¹⁵ per observed species of the exact formula's, before it's rounded to
-  four places. Working out a chance never overflows.
-- At a site's full size, its result is precisely its observed species count, and it's never more.
+Proved of reading the records, given the file's separator and a way to match names:
+- A file is accepted just when it's valid CSV, its header names each column once, every other row that
+  isn't empty has the header's width, a site, a species and a count in plain digits, and no site's
+  total is too large. One mark of presence anywhere is enough to refuse it. If that's the first fault
+  in valid CSV, the explanation names the species and its site.
+- Every row counts once, for its own site and species, and nothing else is counted. The sites are
+  those in the file, in that order and as first spelled.
+
+Proved of the comparison, for any counts:
 - Every site is compared at one size: the one requested, or else the smallest total. The comparison
-  is refused just when there are no sites, one is empty, or the request is above a site's total. If
-  the request is the only fault, the refusal names a site with the smallest total.
+  is refused just when there are no sites, one is empty, or the request is above a site's total. The
+  message names an empty site if there is one, and otherwise a site with the smallest total.
+- A site's result is within 4 × 10⁻¹⁵ per observed species of the exact formula's, and rounding it to
+  four places moves it by at most 0.00005. Which way a half goes isn't promised.
+- At a site's full size, its figure is precisely its observed species count, and it's never more.
+- Adding up counts and working out results never overflows.
 
-Also proved:
-- A row whose count isn't plain digits is refused, and a count that's accepted is the number written.
-- Adding a count to a site changes only that species, and the site's total is the sum of its counts.
-- No results are printed if reading the records or comparing the sites failed.
+Proved of the table and the command:
+- Every site has one line, with its own name, total, observed species and figure. The highest figure
+  comes first, and sites with equal figures keep their order. The title gives the size compared.
+- Once the command line is accepted and the input is read as UTF-8, all of that input is compared, at
+  the size that was asked for. That table is printed once, and nothing else goes to standard output.
+  The exit code is then 0 just when the table was written.
+- If the records or the size are refused, no results are printed, and the exit code is 1.
 
-Only tested: splitting the file into rows and columns, matching names, passing each row to its site,
-stopping at the first bad row, and the printed table and messages. The tests also check results against
+The proofs trust Stet's compiler and what its libraries claim, such as how CSV splits into cells. They
+say nothing about a run that stops inside a library or runs out of memory or stack.
+
+Only tested:
+- Choosing the separator, trimming spaces, and deciding which names match.
+- Turning the command line into a size and a file, and opening that file.
+- Writing a figure as digits, and laying the cells out in columns.
+- The rest of each message, its line number, and that it reaches standard error. That includes which
+  other fault is reported, and which site is named if several share the smallest total.
+
+The tests also check the whole command against a model on generated records, and check results against
 exact fractions, against every possible sample from small sites, and against an independent model on a
 million rows.
