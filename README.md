@@ -83,7 +83,7 @@ Proved of the table and the command:
 - Once the command line is accepted and the input is read as UTF-8, all of that input is compared, at
   the size that was asked for. That table is printed once, and nothing else goes to standard output.
   The exit code is then 0 just when the table was written.
-- If the records or the size are refused, no results are printed, and the exit code is 1.
+- If the header, a row or the comparison is refused, no results are printed, and the exit code is 1.
 
 The proofs trust Stet's compiler and what its libraries claim, such as how CSV splits into cells. They
 say nothing about a run that stops inside a library or runs out of memory or stack.
