@@ -31,6 +31,16 @@ test "a line of spaces or an odd heading doesn't hide the separator" {
   expect summary("site,species,count,a;b;c;d;e\nWood,wren,3,x;y\n") == ["Wood: [3]"]
 }
 
+test "an invisible character doesn't make another site or species" {
+  rows = "Wood,wren,10\nWood\u{200e},jay,1\nWood,wren\u{200b},2\n\u{feff}Wood,j\u{ad}ay,3\n"
+  expect summary("site,species,count\n{rows}") == ["Wood: [12, 4]"]
+}
+
+test "a name that can't be seen is blank" {
+  expect problem_in("\u{200b},wren,1\n") == Invalid { line: 2, problem: :blank(:site) }
+  expect problem_in("Wood,\u{200b} \u{200e},1\n") == Invalid { line: 2, problem: :blank(:species) }
+}
+
 test "a header needs each column once" {
   expect read("site,taxon,count\n") fails Invalid { line: 1, problem: :missing_column(:species) }
   expect read("site,species,count,Count\n") fails Invalid {
