@@ -41,6 +41,58 @@ test "a name that can't be seen is blank" {
   expect problem_in("Wood,\u{200b} \u{200e},1\n") == Invalid { line: 2, problem: :blank(:species) }
 }
 
+// Unicode's Default_Ignorable_Code_Point property, written out so as not to share the code's table.
+const invisible_ranges: List<(u32, u32)> = [
+  (0xad, 0xad),
+  (0x34f, 0x34f),
+  (0x61c, 0x61c),
+  (0x115f, 0x1160),
+  (0x17b4, 0x17b5),
+  (0x180b, 0x180f),
+  (0x200b, 0x200f),
+  (0x202a, 0x202e),
+  (0x2060, 0x206f),
+  (0x3164, 0x3164),
+  (0xfe00, 0xfe0f),
+  (0xfeff, 0xfeff),
+  (0xffa0, 0xffa0),
+  (0xfff0, 0xfff8),
+  (0x1bca0, 0x1bca3),
+  (0x1d173, 0x1d17a),
+  (0xe0000, 0xe0fff),
+]
+
+data Speck { range: u8, offset: u16, position: u8 }
+
+fn with_specks(name: Str, specks: [Speck]) -> Text {
+  var chars = name.char_list()
+  for speck in specks {
+    (first, last) = invisible_ranges[Int(speck.range) % invisible_ranges.size]
+    unseen = Char.of(first + speck.offset % (last - first + 1)) else panic("it's no surrogate")
+    chars.insert(Int(speck.position) % (chars.size + 1), unseen)
+  }
+
+  chars.map(char => "{char}").join("")
+}
+
+test "no invisible character changes what a name means, wherever it is" (specks: List<Speck>) {
+  header = Column.all.map(column => with_specks(column.name, specks)).join(",")
+  (site, species) = (with_specks("Pre\u{301} bas", specks), with_specks("Parus  major", specks))
+  expect summary("{header}\nPr\u{e9} bas,Parus major,1\n{site},{species},2\n")
+    == ["Pr\u{e9} bas: [3]"]
+
+  blank = with_specks(" ", specks)
+  expect problem_in("{blank},wren,1\n") == Invalid { line: 2, problem: :blank(:site) }
+  expect problem_in("Wood,{blank},1\n") == Invalid { line: 2, problem: :blank(:species) }
+}
+
+test "any other character that isn't a space is part of a name" (char: Char) {
+  is_invisible = invisible_ranges.any(((first, last)) => first <= Int(char) <= last)
+  if is_invisible or char.is_space() or char is '"' | ',' { return }
+  expect summary("site,species,count\nWood,ab,1\nWood,a{char}b,2\nWood,{char},3\n")
+    == ["Wood: [1, 2, 3]"]
+}
+
 test "a header needs each column once" {
   expect read("site,taxon,count\n") fails Invalid { line: 1, problem: :missing_column(:species) }
   expect read("site,species,count,Count\n") fails Invalid {
