@@ -183,7 +183,7 @@ fn Layout.record(self, row: [Text]) -> Record {
 
 fn add_record(edit found: Survey, record: Record) {
   spec count = value_of_digits(record.count, 10)
-  spec is_named = not record.site.is_empty() and not record.species.is_empty()
+  spec is_named = not survey.is_blank(record.site) and not survey.is_blank(record.species)
   spec total = survey.total_in(old found.entries, survey.name_key(record.site)) + count
   claim succeeds == (is_named and is_number(record.count) and total <= Int.max_value())
   claim if succeeds {
@@ -194,8 +194,8 @@ fn add_record(edit found: Survey, record: Record) {
   claim if fails { identical(found, old found) }
   claim if is_named and is_mark(record.count) { fails Problem.uncounted(record) }
 
-  if record.site.is_empty() { fail Problem.blank(:site) }
-  if record.species.is_empty() { fail Problem.blank(:species) }
+  if survey.is_blank(record.site) { fail Problem.blank(:site) }
+  if survey.is_blank(record.species) { fail Problem.blank(:species) }
   parsed = parse_count(record)
   found.add(record.site, record.species, parsed) catch _ { fail Problem.too_many(record.site) }
 }

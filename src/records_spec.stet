@@ -36,8 +36,8 @@ spec fn header_at(rows: [List<Text>]) -> Int? { rows.find_where(row => is_filled
 spec fn is_good_row(header: [Text], row: [Text]) -> Bool {
   record = record_of(header, row)
   row.size == header.size
-    and not record.site.is_empty()
-    and not record.species.is_empty()
+    and not survey.is_blank(record.site)
+    and not survey.is_blank(record.species)
     and is_number(record.count)
     and value_of_digits(record.count, 10) <= Int.max_value()
 }
@@ -89,7 +89,7 @@ spec fn explains_mark(problem: Problem, rows: [List<Text>], at: Int) -> Bool {
   top = header_at(rows[..at]) else return true
   record = record_of(rows[top], rows[at])
   is_aligned = rows[at].size == rows[top].size or stops_before_count(rows[top], rows[at])
-  is_named = not record.site.is_empty() and not record.species.is_empty()
+  is_named = not survey.is_blank(record.site) and not survey.is_blank(record.species)
   if is_aligned and is_named and is_mark(record.count) {
     problem == :uncounted(record)
   } else {

@@ -60,9 +60,22 @@ spec fn first_spellings(entries: [Entry]) -> [Text] {
 // The failure for a site whose total doesn't fit in a Count.
 pub data TooMany {}
 
-// Names that differ only in case, spacing or how an accent was typed have the same key. Otherwise a
-// slip of the keyboard would add a species.
-pub fn name_key(name: Str) -> Text { unicode.name_key(unicode.words(name).join(" ")) }
+// Names that differ only in case, spacing, invisible characters or how an accent was typed have the
+// same key. Otherwise a slip of the keyboard, or a pasted name, would add a species.
+pub fn name_key(name: Str) -> Text {
+  var visible = ""
+  for char in name.chars {
+    if not unicode.is_default_ignorable(char) { visible.push_char(char) }
+  }
+
+  unicode.name_key(unicode.words(visible).join(" "))
+}
+
+pub fn is_blank(name: Str) -> Bool {
+  claim if name.is_empty() { result }
+
+  name.chars.all(char => char.is_space() or unicode.is_default_ignorable(char))
+}
 
 pub fn Survey.new() -> Survey { Survey {} }
 
