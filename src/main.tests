@@ -94,6 +94,21 @@ test "a species marked present without a count stops the comparison" with scenar
   })
 }
 
+test "a pair of ditto marks can't hide a row" with scenarios {
+  rows = each(
+    "Wood,wren,10,rain\nWood,jay,2,\"\nWood,owl,x,\"\n",
+    "Wood,wren,10,rain\nWood,jay,2,\"\nWood,owl,3,\"\n",
+    "Wood,wren,10,\nMarsh,\",2,\nHeath,\",3,\n",
+    "Wood,wren,10,\n\",jay,2,\n\",owl,3,\n",
+  )
+  with_tool(() => {
+    expect run_command("", input: "site,species,count,note\n{rows}") == refusal(
+      "line 3: a quote stands alone in a cell, as a ditto mark does. CSV would take everything up "
+        + "to the next quote for one cell, so write out what it stands for"
+    )
+  })
+}
+
 test "other faults in the records are explained" with scenarios {
   with_tool(() => {
     expect run_on("") == refusal("there are no records to compare")
