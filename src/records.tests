@@ -179,3 +179,60 @@ test "the header's separator is used, whatever the other lines hold" (
 
   expect summary(text.replace("#", separator.text)) == ["Wood: [{total}]"]
 }
+
+type Place = Int where 0 <= it <= 3
+type Places = List<Place> where it.size <= 3
+type Dittos = List<Places> where 1 <= it.size <= 4
+
+// Each of `dittos` is a row, and lists the cells that hold a ditto mark. The columns are turned by
+// `first`, so that each comes first and last.
+test "records are read just when they have no ditto mark" (
+  separator: Separator,
+  first: Place,
+  dittos: Dittos,
+  is_padded: Bool,
+  has_cr: Bool,
+) {
+  var rows: List<List<Text>> = [["site", "species", "count", "note"]]
+  var marks = 0
+  for places in dittos {
+    var row: List<Text> = ["Wood", "wren", "1", "rain"]
+    for place in Set.of(places) {
+      // A space has to be inside the quotes, or the CSV is malformed anyway.
+      row[place] = if not is_padded { "\"" } else if marks % 2 == 0 { "\" " } else { " \"" }
+      marks += 1
+    }
+
+    rows.push(row)
+  }
+
+  lines = rows.map(row => (row[first..] + row[..first]).join(separator.text))
+  text = lines.join(if has_cr { "\r\n" } else { "\n" })
+  if marks == 0 {
+    expect summary(text) == ["Wood: [{dittos.size}]"]
+  } else {
+    expect read(text) fails Invalid { .. }
+  }
+}
+
+type Piece = word | space | quote | line_break | mark(Separator)
+
+test "a quoted note may hold anything, unless it has the shape of two ditto marks" (
+  separator: Separator,
+  pieces: List<Piece>,
+) {
+  middle = pieces
+    .map(piece => match piece {
+      :word => "rain"
+      :space => " "
+      :quote => "\"\""
+      :line_break => "\n"
+      :mark(mark) => mark.text
+    })
+    .join("")
+
+  for note in ["wet{middle}", "{middle}wet", "\n{middle}\n"] {
+    text = "site#species#count#note\nWood#wren#3#\"{note}\"\nWood#jay#1#\"\"\"\"\n"
+    expect summary(text.replace("#", separator.text)) == ["Wood: [3, 1]"]
+  }
+}
