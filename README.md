@@ -54,6 +54,8 @@ Sites are ranked by the figures shown, so a gap of 0.0001 doesn't always mean th
   `present`, stops the comparison with an explanation.
 - Rows for the same species and site add up. Names match whatever their case, extra spaces or
   invisible characters, such as a soft hyphen or a zero-width space.
+- A ditto mark (`"` alone in a cell) is refused, since CSV would take all that's between two of them
+  for one cell.
 - A site may total up to 9,223,372,036,854,775,807 individuals.
 
 A million rows take a few seconds. The slowest case is a species that a sample holds just under 48 of
@@ -61,11 +63,12 @@ on average, at a huge site, which takes about a tenth of a millisecond.
 
 ## What's proved, and what's tested
 
-Proved of reading the records, given the file's separator and a way to match names and spot blank ones:
-- A file is accepted just when it's valid CSV, its header names each column once, every other row that
-  isn't empty has the header's width, a site, a species and a count in plain digits, and no site's
-  total is too large. One mark of presence anywhere is enough to refuse it. If that's the first fault
-  in valid CSV, the explanation names the species and its site.
+Proved of reading the records, given the file's separator and ways to match names and to spot blank
+names and ditto marks:
+- A file is accepted just when it's valid CSV with no ditto marks, its header names each column once,
+  every other row that isn't empty has the header's width, a site, a species and a count in plain
+  digits, and no site's total is too large. One mark of presence in any row's count is enough to refuse
+  it. If that's the first fault in valid CSV, the explanation names the species and its site.
 - Every row counts once, for its own site and species, and nothing else is counted. The sites are
   those in the file, in that order and as first spelled.
 
@@ -90,7 +93,8 @@ The proofs trust Stet's compiler and what its libraries claim, such as how CSV s
 say nothing about a run that stops inside a library or runs out of memory or stack.
 
 Only tested:
-- Choosing the separator, trimming spaces, and deciding which names match or are blank.
+- Choosing the separator, spotting ditto marks, trimming spaces, and deciding which names match or are
+  blank.
 - Turning the command line into a size and a file, and opening that file.
 - Writing a figure as digits, and laying the cells out in columns.
 - The rest of each message, its line number, and that it reaches standard error. That includes which

@@ -11,6 +11,7 @@ pub data Invalid { line: Size, problem: Problem }
 
 pub type Problem =
   | bad_csv(csv.ErrorKind)
+  | ditto_mark
   | missing_column(Column)
   | repeated_column(Column)
   | wrong_width(cells: Size, expected: Size)
@@ -39,7 +40,7 @@ pub fn read(text: Str) -> Survey {
 
   // Good records are accepted, and one bad row anywhere is enough to refuse them all.
   claim if succeeds { csv.rows(text, separator) succeeds }
-  claim if csv.rows(text, separator) returns rows { succeeds == is_valid(rows) }
+  claim if csv.rows(text, separator) returns rows { succeeds == is_valid(rows, separator) }
 
   // The survey tallies every row once, and nothing else.
   claim if succeeds and csv.rows(text, separator) returns rows {
@@ -49,12 +50,13 @@ pub fn read(text: Str) -> Survey {
   // If the first bad row marks a species without a count, that's the reason that's given.
   claim if fails invalid and csv.rows(text, separator) returns rows {
     any at in 0..rows.size {
-      is_first_fault(rows, at) and explains_mark(invalid.problem, rows, at)
+      is_first_fault(rows, at, separator) and explains_mark(invalid.problem, rows, at, separator)
     }
   }
 
-  var reader = csv.reader(text, separator_of(text))
-  read_rows(edit reader) catch e {
+  chosen = separator_of(text)
+  var reader = csv.reader(text, chosen)
+  read_rows(edit reader, chosen) catch e {
     fail match e {
       csv.ParseError(error) => Invalid { line: error.line, problem: :bad_csv(error.kind) }
       Problem(problem) => Invalid { line: reader.line, problem }
@@ -74,18 +76,18 @@ fn has_header(text: Str, separator: csv.Separator) -> Bool {
   var reader = csv.reader(text, separator), sheet = Sheet {}
   while sheet.layout is none {
     if not (reader.next() catch _ { false }) { return false }
-    sheet.add_row(reader.row) catch _ { return false }
+    sheet.add_row(reader.row, separator) catch _ { return false }
   }
 
   true
 }
 
-fn read_rows(edit reader: csv.Reader) -> Survey {
+fn read_rows(edit reader: csv.Reader, separator: csv.Separator) -> Survey {
   proved require is_plain(reader)
   claim if succeeds { is_csv_ahead(old reader) }
   claim every rows: Rows {
     if are_ahead(rows, old reader) {
-      succeeds == is_valid(rows) and if succeeds { result.entries == entries_of(rows) }
+      succeeds == is_valid(rows, separator) and if succeeds { result.entries == entries_of(rows) }
     }
   }
 
@@ -93,7 +95,7 @@ fn read_rows(edit reader: csv.Reader) -> Survey {
     if are_ahead(rows, old reader) {
       succeeds
         or fails Problem(problem) and any at in 0..rows.size {
-          is_first_fault(rows, at) and explains_mark(problem, rows, at)
+          is_first_fault(rows, at, separator) and explains_mark(problem, rows, at, separator)
         }
     }
   }
@@ -105,7 +107,9 @@ fn read_rows(edit reader: csv.Reader) -> Survey {
     invariant is_csv_ahead(reader) == is_csv_ahead(old reader)
     invariant every rows: Rows {
       if are_ahead(rows, old reader) {
-        done <= rows.size and are_ahead(rows[done..], reader) and sheet.has_read(rows[..done])
+        done <= rows.size
+          and are_ahead(rows[done..], reader)
+          and sheet.has_read(rows[..done], separator)
       }
     }
 
@@ -113,35 +117,46 @@ fn read_rows(edit reader: csv.Reader) -> Survey {
       if are_ahead(rows, old reader) { done < rows.size and rows[done] == reader.row }
     }
 
-    sheet.add_row(reader.row)
+    sheet.add_row(reader.row, separator)
     spec done += 1
   }
 
   sheet.found
 }
 
-fn Sheet.add_row(edit self, row: [Text]) {
+fn Sheet.add_row(edit self, row: [Text], separator: csv.Separator) {
   claim every rows: Rows {
     every at in 0..rows.size {
-      if rows[at] == row and (old self).has_read(rows[..at]) {
+      if rows[at] == row and (old self).has_read(rows[..at], separator) {
         if fails problem {
-          not is_valid(rows) and is_first_fault(rows, at) and explains_mark(problem, rows, at)
+          not is_valid(rows, separator)
+            and is_first_fault(rows, at, separator)
+            and explains_mark(problem, rows, at, separator)
         } else {
-          @has_read(rows[..at + 1])
+          @has_read(rows[..at + 1], separator)
         }
       }
     }
   } by {
-    one_more_row(rows, at)
+    one_more_row(rows, at, separator)
   }
+
+  if has_ditto_marks(row, separator) { fail Problem.ditto_mark }
 
   // A spreadsheet saves an empty row as ",,".
   if row.all(cell => unicode.trim(cell).is_empty()) { return }
-  if @layout is some(layout) {
-    add_record(edit @found, layout.record(row))
-  } else {
-    @layout = Layout(row)
-  }
+  if @layout is some(layout) { layout.tally(row, edit @found) } else { @layout = Layout(row) }
+}
+
+// To CSV, two ditto marks (") are the quotes around one cell, which hides all that's between them.
+// Each stood alone, so that cell has a separator at one end, and one or a line break at the other.
+fn has_ditto_marks(row: [Text], separator: csv.Separator) -> Bool {
+  row.any(cell => {
+    between = cell.trim_chars(" ").bytes
+    first = between.first() else return false
+    ends = [first, between[between.size - 1]]
+    ends.has(separator) and ends.all(end => end == separator or end is '\r' | '\n')
+  })
 }
 
 fn Layout.new(header: [Text]) -> Layout {
@@ -160,6 +175,19 @@ fn Layout.new(header: [Text]) -> Layout {
 fn find_column(names: [Text], column: Column) -> Size {
   if names.count(name => name == column.name) > 1 { fail Problem.repeated_column(column) }
   names.find_where(name => name == column.name) else fail Problem.missing_column(column)
+}
+
+fn Layout.tally(self, row: [Text], edit found: Survey) {
+  claim succeeds == can_add(old found.entries, @header, row)
+  claim if succeeds {
+    found.entries == old found.entries + [entry_of(@header, row)]
+  }
+
+  claim if lists_without_count(@header, row) {
+    fails Problem.uncounted(record) and record == record_of(@header, row)
+  }
+
+  add_record(edit found, @record(row))
 }
 
 fn Layout.record(self, row: [Text]) -> Record {

@@ -64,7 +64,8 @@ spec fn entries_of(rows: [List<Text>]) -> [Entry] {
 }
 
 // Whether the header and every row below it are good, and each site's total fits in a Count.
-spec fn is_valid(rows: [List<Text>]) -> Bool {
+spec fn is_valid(rows: [List<Text>], separator: csv.Separator) -> Bool {
+  if any row in rows { has_ditto_marks(row, separator) } { return false }
   top = header_at(rows) else return true
   is_header(rows[top])
     and every at in top + 1..rows.size {
@@ -73,8 +74,10 @@ spec fn is_valid(rows: [List<Text>]) -> Bool {
     and every site: Text { survey.total_in(entries_of(rows), site) <= Int.max_value() }
 }
 
-spec fn is_first_fault(rows: [List<Text>], at: Int) -> Bool {
-  0 <= at < rows.size and is_valid(rows[..at]) and not is_valid(rows[..at + 1])
+spec fn is_first_fault(rows: [List<Text>], at: Int, separator: csv.Separator) -> Bool {
+  0 <= at < rows.size
+    and is_valid(rows[..at], separator)
+    and not is_valid(rows[..at + 1], separator)
 }
 
 spec fn stops_before_count(header: [Text], row: [Text]) -> Bool {
@@ -84,15 +87,22 @@ spec fn stops_before_count(header: [Text], row: [Text]) -> Bool {
 }
 
 // If the row at `at` lists a species without a count, whether `problem` says so and names it.
-spec fn explains_mark(problem: Problem, rows: [List<Text>], at: Int) -> Bool {
+spec fn explains_mark(
+  problem: Problem,
+  rows: [List<Text>],
+  at: Int,
+  separator: csv.Separator,
+) -> Bool {
   if not 0 <= at < rows.size { return false }
+  if has_ditto_marks(rows[at], separator) { return true }
   top = header_at(rows[..at]) else return true
-  record = record_of(rows[top], rows[at])
-  is_aligned = rows[at].size == rows[top].size or stops_before_count(rows[top], rows[at])
+  not lists_without_count(rows[top], rows[at])
+    or problem == :uncounted(record_of(rows[top], rows[at]))
+}
+
+spec fn lists_without_count(header: [Text], row: [Text]) -> Bool {
+  record = record_of(header, row)
+  is_aligned = row.size == header.size or stops_before_count(header, row)
   is_named = not survey.is_blank(record.site) and not survey.is_blank(record.species)
-  if is_aligned and is_named and is_mark(record.count) {
-    problem == :uncounted(record)
-  } else {
-    true
-  }
+  is_aligned and is_named and is_mark(record.count)
 }

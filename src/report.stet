@@ -93,6 +93,9 @@ pub fn explain_problem(problem: Problem) -> Text {
 
   match problem {
     :bad_csv(kind) => "{kind.message()}"
+    :ditto_mark =>
+      "a quote stands alone in a cell, as a ditto mark does. CSV would take everything up to the "
+        + "next quote for one cell, so write out what it stands for"
     :missing_column(column) =>
       "there's no \"{column.name}\" column. The first row has to name site, species and count"
     :repeated_column(column) => "there's more than one \"{column.name}\" column"

@@ -22,8 +22,8 @@ spec fn are_ahead(rows: [List<Text>], reader: csv.Reader) -> Bool {
     and csv.has_same_cells(rows, csv.table_of(reader.remaining(), reader.separator_byte()))
 }
 
-spec fn Sheet.has_read(self, rows: [List<Text>]) -> Bool {
-  is_valid(rows)
+spec fn Sheet.has_read(self, rows: [List<Text>], separator: csv.Separator) -> Bool {
+  is_valid(rows, separator)
     and @found.entries == entries_of(rows)
     and if header_at(rows) is some(top) {
       @layout is some(layout) and layout.header == rows[top]
@@ -45,16 +45,17 @@ proof fn entries_split(header: [Text], rows: [List<Text>], from: Int, at: Int, t
 }
 
 // What the row at `at` changes, if it's empty, the header or a record.
-proof fn one_more_row(rows: [List<Text>], at: Int) {
-  require 0 <= at < rows.size, is_valid(rows[..at])
+proof fn one_more_row(rows: [List<Text>], at: Int, separator: csv.Separator) {
+  require 0 <= at < rows.size, is_valid(rows[..at], separator)
 
   spec row = rows[at]
   spec earlier = rows[..at]
   spec next = rows[..at + 1]
+  spec is_whole = not has_ditto_marks(row, separator)
   claim if header_at(earlier) is none {
     header_at(next) == (if is_filled(row) { some(at) } else { none })
       and entries_of(next).is_empty()
-      and is_valid(next) == (not is_filled(row) or is_header(row))
+      and is_valid(next, separator) == (is_whole and (not is_filled(row) or is_header(row)))
   }
 
   claim if header_at(earlier) is some(top) { header_at(next) == top }
@@ -64,10 +65,13 @@ proof fn one_more_row(rows: [List<Text>], at: Int) {
   }
 
   claim if header_at(earlier) is some(top) {
-    is_valid(next) == (not is_filled(row) or can_add(entries_of(earlier), rows[top], row))
+    is_valid(next, separator)
+      == (is_whole and (not is_filled(row) or can_add(entries_of(earlier), rows[top], row)))
   }
 
-  claim if is_valid(rows) { is_valid(next) } by { first_rows_are_valid(rows, at + 1) }
+  claim if is_valid(rows, separator) { is_valid(next, separator) } by {
+    first_rows_are_valid(rows, at + 1, separator)
+  }
 
   if header_at(earlier) is some(top) {
     prove header_at(next) == top
@@ -83,9 +87,9 @@ proof fn one_more_row(rows: [List<Text>], at: Int) {
   }
 }
 
-proof fn first_rows_are_valid(rows: [List<Text>], size: Int) {
-  require 0 <= size <= rows.size, is_valid(rows)
-  claim is_valid(rows[..size])
+proof fn first_rows_are_valid(rows: [List<Text>], size: Int, separator: csv.Separator) {
+  require 0 <= size <= rows.size, is_valid(rows, separator)
+  claim is_valid(rows[..size], separator)
 
   if header_at(rows[..size]) is some(top) {
     prove header_at(rows) == top
