@@ -72,6 +72,21 @@ test "a result that's exactly halfway may be rounded down or up" with scenarios 
   })
 }
 
+// Both are exactly 1.84375.
+test "sites that are equally rich get the same figure" with scenarios {
+  records = "site,species,count\nWood,a,3\nWood,b,27\nWood,c,36\nMarsh,a,1\nMarsh,b,15\nMarsh,c,16"
+  with_tool(() => {
+    expect run_command("-n 3", input: records).stdout == """
+      Compared at a sample of 3 individuals
+
+      Site   Individuals  Observed species  Expected species
+      Wood            66                 3            1.8438
+      Marsh           32                 3            1.8438
+
+      """
+  })
+}
+
 test "a larger size is refused, with the smallest site named" with scenarios {
   (size, shown) =
     each(("21", "21"), ("71", "71"), ("10000000000000000000", "10,000,000,000,000,000,000"))
