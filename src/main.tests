@@ -224,21 +224,16 @@ fn choose(total: Int, size: Int) -> i128 {
   ways
 }
 
-// The site's line, as words, for each figure that's nearest to the exact result. There are two
-// only if it's exactly halfway.
-fn nearest_lines(site: ModelSite, size: Int) -> List<List<Text>> {
+// The site's line, as words, with the exact result rounded to the nearest figure, and a half up.
+fn model_line(site: ModelSite, size: Int) -> List<Text> {
   total = site.counts.sum()
   samples = choose(total, size)
   var found: i128 = 0
   for count in site.counts { found += samples - choose(total - count, size) }
 
-  below = Int(found * 10_000 / samples)
-  [below, below + 1]
-    .filter(units => (units * samples - found * 10_000).abs() * 2 <= samples)
-    .map(units => {
-      figure = "{units / 10_000}.{(units % 10_000).zero_pad(4)}"
-      [site.name, "{total}", "{site.counts.count(count => count > 0)}", figure]
-    })
+  units = Int((found * 20_000 + samples) / (2 * samples))
+  figure = "{units / 10_000}.{(units % 10_000).zero_pad(4)}"
+  [site.name, "{total}", "{site.counts.count(count => count > 0)}", figure]
 }
 
 test "the command agrees with a model" (visits: Visits, requested: SmallSize?) with scenarios {
@@ -265,11 +260,7 @@ test "the command agrees with a model" (visits: Visits, requested: SmallSize?) w
       expect lines[0] == "Compared at a sample of {size.with_noun("individual")}"
 
       shown: List<List<Text>> = lines[3..].map(line => line.words().map(word => "{word}"))
-      var expected = List<List<Text>>()
-      for site in sites {
-        nearest = nearest_lines(site, size)
-        expected.push(nearest.first_where(line => shown.has(line)) else nearest[0])
-      }
+      var expected = sites.map(site => model_line(site, size))
 
       // Every figure has one digit before the point, so they sort as text.
       expected.sort_with((a, b) => a[3] > b[3])

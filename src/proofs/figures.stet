@@ -34,17 +34,17 @@ proof fn rounding_is_fair(row: Row, site: Site, size: Int) {
   mul_monotonic(row.expected, shown + chance.certain / 20_000, all)
 }
 
-// `units` is in ten-thousandths of a species, and `error` in units of 10^-15. The exact result is
-// `hits / all`.
+// `units` is in ten-thousandths of a species, and `half` and `margin` in units of 10^-15. The exact
+// result is `hits / all`. It's never as much as `half` above the figure, so a half goes up.
 spec fn is_fair_figure(units: Int, site: Site, size: Int) -> Bool {
   counts = site.counts.values()
   observed = counts.count(count => count > 0)
   all = chance.draws(site.total, size)
   hits = counts.sum(count => all - chance.draws(site.total - count, size))
   shown = units * 100_000_000_000
-  error = 50_000_000_000 + 4 * observed
+  (half, margin) = (50_000_000_000, 4 * observed)
   all > 0
-    and (shown - error) * all <= 1_000_000_000_000_000 * hits <= (shown + error) * all
+    and (shown - half - margin) * all <= 1_000_000_000_000_000 * hits < (shown + half) * all
     and 0 <= units <= observed * 10_000
     and (size != site.total or units == observed * 10_000)
 }
