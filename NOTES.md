@@ -4,9 +4,6 @@
 - **Should a site where nothing was counted stop the comparison?** It would make the default size 0,
   and every site would score 0. For now the comparison is refused, with that site named.
 - **Are two rows for the same species and site two visits, or a mistake?** For now they're added up.
-- **Should a result that's exactly halfway at the fifth place always be rounded the same way?** For
-  now it may go either way, as README.md says. Always rounding it up would also round up a result
-  that's a hair below halfway, unless the sum were worked out in exact fractions.
 
 ## Rules that must always hold
 1. A site's result is the sum of its species' hypergeometric chances of turning up, however large

@@ -39,10 +39,9 @@ With no file, or `-`, it reads standard input. It exits with 1 if the records or
 
 ## What a figure promises
 
-A figure is within 0.00005 of the exact formula's result, plus 4 × 10⁻¹⁵ for each species observed. So
-it's the exact result rounded to four places, unless that's halfway between two figures, or within
-that tiny margin of halfway. Then it may be either of the two. In a sample of 3, the counts 31 and 1
-give exactly 1.09375, shown as 1.0938, while 2, 9, 8, 12 and 3 give exactly 2.34375, shown as 2.3437.
+A figure is the exact formula's result rounded to four places, with a half rounded up. The one
+exception is a result that's below halfway by at most 4 × 10⁻¹⁵ for each species observed, which may be
+rounded up too.
 
 Sites are ranked by the figures shown, so a gap of 0.0001 doesn't always mean that one is richer.
 
@@ -76,8 +75,8 @@ Proved of the comparison, for any counts:
 - Every site is compared at one size: the one requested, or else the smallest total. The comparison
   is refused just when there are no sites, one is empty, or the request is above a site's total. The
   message names an empty site if there is one, and otherwise a site with the smallest total.
-- A site's result is within 4 × 10⁻¹⁵ per observed species of the exact formula's, and rounding it to
-  four places moves it by at most 0.00005. Which way a half goes isn't promised.
+- A site's figure is less than 0.00005 below the exact formula's result, so a half is never rounded
+  down. It's at most 0.00005 above it, plus 4 × 10⁻¹⁵ per observed species.
 - At a site's full size, its figure is precisely its observed species count, and it's never more.
 - Adding up counts and working out results never overflows.
 

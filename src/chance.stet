@@ -16,7 +16,8 @@ pub type Count = Int where it >= 0
 pub const certain = 1_000_000_000_000_000_000
 pub type Chance = Int where 0 <= it <= certain
 
-// How far a Chance is proved to be from the exact one, at most.
+// How far a Chance is proved to be above the exact one, at most. It's never below it, or a result
+// that's exactly halfway between two figures could be rounded either way.
 pub const max_error = 4000
 
 // A sample that holds m of a species on average misses it with a chance below e^-m, which from here
@@ -31,11 +32,11 @@ pub spec fn draws(total: Int, size: Int) -> Int {
   if size <= 0 { 1 } else { total * draws(total - 1, size - 1) }
 }
 
-// Whether `chance` is within `error` of the share of all draws that include the species.
+// Whether `chance` is the share of all draws that include the species, or up to `error` more.
 pub spec fn is_accurate(chance: Int, count: Int, size: Int, total: Int, error: Int) -> Bool {
   all = draws(total, size)
   hits = all - draws(total - count, size)
-  all > 0 and (chance - error) * all <= certain * hits <= (chance + error) * all
+  all > 0 and (chance - error) * all <= certain * hits <= chance * all
 }
 
 pub fn of_appearing(count: Count, size: Count, total: Count) -> Chance {
@@ -72,7 +73,10 @@ fn series_from(k: Int, term: i128, count: Count, size: Count, total: Count) -> i
   }
 
   proof next_term_fits(k, term, count, size, total)
-  next = scaled(term, i128(count) * size, i128(k + 1) * total)
+
+  // The terms that are subtracted are rounded up, and the others down, so a miss is never
+  // overstated.
+  next = scaled(term, i128(count) * size, i128(k + 1) * total, rounds_up: k % 2 == 0)
   proof next_term_is_limited(k, term, next, count, size, total)
   rest = series_from(k + 1, next, count - 1, size - 1, total - 1)
   proof tail_is_bounded(rest, k + 1, next, count - 1, size - 1, total - 1)
@@ -81,12 +85,21 @@ fn series_from(k: Int, term: i128, count: Count, size: Count, total: Count) -> i
 }
 
 // `mul_div` only promises an answer for a fraction of at most 1, so the whole part is done apart.
-fn scaled(term: i128, numerator: i128, denominator: i128) -> i128 {
+fn scaled(term: i128, numerator: i128, denominator: i128, rounds_up: Bool) -> i128 {
   proved require term >= 0 and numerator >= 0 and denominator >= 1
   proved require term * numerator < (1 << 125) * denominator
-  claim result >= 0 and result * denominator <= term * numerator < (result + 1) * denominator
+  claim result >= 0 and is_quotient(result, term * numerator, denominator, rounds_up)
   claim never panics
 
-  part = term.mul_div(numerator % denominator, denominator, :floor) else never
+  rounding: Round = if rounds_up { :ceiling } else { :floor }
+  part = term.mul_div(numerator % denominator, denominator, rounding) else never
   term * (numerator / denominator) + part
+}
+
+spec fn is_quotient(quotient: Int, dividend: Int, divisor: Int, rounds_up: Bool) -> Bool {
+  if rounds_up {
+    (quotient - 1) * divisor < dividend <= quotient * divisor
+  } else {
+    quotient * divisor <= dividend < (quotient + 1) * divisor
+  }
 }

@@ -57,16 +57,17 @@ test "a smaller size can be chosen, and a tie keeps the records' order" with sce
   })
 }
 
-// README.md gives these two. They're exactly 2.34375 and 1.09375.
-test "a result that's exactly halfway may be rounded down or up" with scenarios {
-  records = "site,species,count\nUp,a,31\nUp,b,1\nDown,a,2\nDown,b,9\nDown,c,8\nDown,d,12\nDown,e,3"
+// These are exactly 2.34375 and 1.09375.
+test "a result that's exactly halfway is rounded up" with scenarios {
+  records =
+    "site,species,count\nFen,a,31\nFen,b,1\nWood,a,2\nWood,b,9\nWood,c,8\nWood,d,12\nWood,e,3"
   with_tool(() => {
     expect run_command("-n 3", input: records).stdout == """
       Compared at a sample of 3 individuals
 
       Site  Individuals  Observed species  Expected species
-      Down           34                 5            2.3437
-      Up             32                 2            1.0938
+      Wood           34                 5            2.3438
+      Fen            32                 2            1.0938
 
       """
   })

@@ -73,13 +73,13 @@ fn row_for(site: Site, size: Count) -> Row {
   }
 }
 
-// Whether `expected` is the sum of the species' exact chances, give or take `max_error` for each
+// Whether `expected` is the sum of the species' exact chances, or up to `max_error` more for each
 // that was observed.
 pub spec fn is_accurate(expected: Int, counts: [Count], size: Int, total: Int) -> Bool {
   all = chance.draws(total, size)
   hits = counts.sum(count => all - chance.draws(total - count, size))
   error = counts.count(count => count > 0) * chance.max_error
-  (expected - error) * all <= chance.certain * hits <= (expected + error) * all
+  (expected - error) * all <= chance.certain * hits <= expected * all
 }
 
 fn expected_species(counts: [Count], size: Count, total: Count) -> i128 {

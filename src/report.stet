@@ -57,8 +57,9 @@ fn ranked(rows: [Row]) -> List<Row> {
 }
 
 fn rounded(row: Row) -> Richness {
+  spec half = chance.certain / 20_000
   claim never panics
-  claim (result.units * (chance.certain / 10_000) - row.expected).abs() <= chance.certain / 20_000
+  claim -half < result.units * (chance.certain / 10_000) - row.expected <= half
 
   units = row.expected.div_round(chance.certain / 10_000, :half_up) else never
   Richness.units(Int(units))

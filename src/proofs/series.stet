@@ -8,12 +8,13 @@ part of chance
 
 const last_term = 170  // `term_limit` is 0 by here.
 
-// The most that t(k) can be, since each term is at most sure_mean / k times the one before.
+// The most that t(k) can be, since each term is at most sure_mean / k times the one before. The
+// odd terms are rounded up.
 spec fn term_limit(k: Int) -> Int {
   claim result >= 0
   decreases k
 
-  if k <= 0 { certain } else { term_limit(k - 1) * sure_mean / k }
+  if k <= 0 { certain } else { (term_limit(k - 1) * sure_mean + k % 2 * (k - 1)) / k }
 }
 
 // The fraction is tail_top / tail_bottom. It's the mean of k / (k + found), where `found` is how
@@ -33,11 +34,13 @@ spec fn tail_bottom(k: Int, size: Int, total: Int) -> Int {
   if size <= 0 { 1 } else { total * (k + size) * tail_bottom(k, size - 1, total - 1) }
 }
 
-// Whether `sum` is `term` times the fraction, give or take 1 for each term that may follow.
+// Whether `sum` is `term` times the fraction, give or take 1 for each term that may follow. It can
+// only be too low if k is even, and too high if k is odd.
 spec fn is_tail(sum: Int, k: Int, term: Int, count: Int, size: Int, total: Int) -> Bool {
   bottom = tail_bottom(k, size, total)
   error = last_term - k
-  (sum - error) * bottom <= term * tail_top(k, count, size, total) <= (sum + error) * bottom
+  (low, high) = if k % 2 == 0 { (sum, sum + error) } else { (sum - error, sum) }
+  low * bottom <= term * tail_top(k, count, size, total) <= high * bottom
 }
 
 // The limits rise while k is below sure_mean, and then fall.
@@ -64,7 +67,7 @@ proof fn next_term_fits(k: Int, term: Int, count: Int, size: Int, total: Int) {
 proof fn next_term_is_limited(k: Int, term: Int, next: Int, count: Int, size: Int, total: Int) {
   require k >= 0, 0 <= term <= term_limit(k)
   require 1 <= count <= total, 1 <= size <= total, count * size <= sure_mean * total
-  require next * ((k + 1) * total) <= term * (count * size)
+  require is_quotient(next, term * (count * size), (k + 1) * total, k % 2 == 0)
   claim next <= term_limit(k + 1)
   claim (count - 1) * (size - 1) <= sure_mean * (total - 1)
 
@@ -141,7 +144,7 @@ proof fn tail_is_bounded(sum: Int, k: Int, term: Int, count: Int, size: Int, tot
 
 proof fn tail_grows(rest: Int, k: Int, term: Int, next: Int, count: Int, size: Int, total: Int) {
   require k >= 0, 1 <= count <= total, 1 <= size <= total
-  require next * ((k + 1) * total) <= term * (count * size) < (next + 1) * ((k + 1) * total)
+  require is_quotient(next, term * (count * size), (k + 1) * total, k % 2 == 0)
   require is_tail(rest, k + 1, next, count - 1, size - 1, total - 1)
   claim is_tail(term - rest, k, term, count, size, total)
 
@@ -152,9 +155,17 @@ proof fn tail_grows(rest: Int, k: Int, term: Int, next: Int, count: Int, size: I
   bottom = tail_bottom(k + 1, size - 1, total - 1)
   divisor = (k + 1) * total
   error = last_term - k
-  mul_monotonic(next * divisor, term * (count * size), top)
-  mul_monotonic(term * (count * size), (next + 1) * divisor, top)
-  mul_monotonic((rest - error) * bottom, next * top, divisor)
+  if k % 2 == 0 {
+    mul_monotonic((next - 1) * divisor, term * (count * size), top)
+    mul_monotonic(term * (count * size), next * divisor, top)
+    mul_monotonic((rest - error) * bottom, (next - 1) * top, divisor)
+    mul_monotonic(next * top, rest * bottom, divisor)
+  } else {
+    mul_monotonic(next * divisor, term * (count * size), top)
+    mul_monotonic(term * (count * size), (next + 1) * divisor, top)
+    mul_monotonic(rest * bottom, next * top, divisor)
+    mul_monotonic((next + 1) * top, (rest + error) * bottom, divisor)
+  }
 }
 
 proof fn first_tail_is_miss(count: Int, size: Int, total: Int) {
@@ -176,6 +187,6 @@ proof fn series_is_accurate(missing: Int, count: Int, size: Int, total: Int) {
   tail_is_fraction(0, count, size, total)
   (misses, all) = (draws(total - count, size), draws(total, size))
   prove 0 <= misses <= all
-  prove (missing - last_term) * all <= certain * misses
+  prove missing * all <= certain * misses
   prove certain * misses <= (missing + last_term) * all
 }
