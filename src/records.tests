@@ -101,6 +101,18 @@ test "a header needs each column once" {
   }
 }
 
+test "a line of spaces or an odd heading doesn't get the wrong column blamed" {
+  expect read(" \nsite|taxon|count\nWood|wren|3\n") fails Invalid {
+    line: 2,
+    problem: :missing_column(:species),
+  }
+
+  expect read("site,species,count,count,a;b;c;d;e;f\nWood,wren,3,3,x;y\n") fails Invalid {
+    line: 1,
+    problem: :repeated_column(:count),
+  }
+}
+
 test "a species marked present without a count stops the reading" {
   mark = each("", "x", "+", "P", "present", "\u{2713}", "NA", "-")
   expect problem_in("Wood,jay,1\n\nWood,wren, {mark}\nWood,owl,1\n")
