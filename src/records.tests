@@ -192,6 +192,30 @@ test "the header's separator is used, whatever the other lines hold" (
   expect summary(text.replace("#", separator.text)) == ["Wood: [{total}]"]
 }
 
+type Heading = named(Column) | other(List<Separator>)
+
+test "a header is only blamed for a fault that it has" (
+  separator: Separator,
+  above: List<Bool>,
+  headings: List<Heading>,
+) {
+  cells = headings.map(heading => match heading {
+    :named(column) => "{column.name}"
+    :other(marks) => marks.filter(mark => mark != separator).map(mark => "a{mark.text}").join("")
+  })
+
+  blank_lines = above.map(has_cells => if has_cells { "###\n" } else { " \n" }).join("")
+  text = "{blank_lines}note#{cells.join("#")}\n".replace("#", separator.text)
+  faulty = Column.all.first_where(column => cells.count(cell => cell == column.name) != 1)
+  if faulty is some(column) {
+    is_there = cells.any(cell => cell == column.name)
+    expected: Problem = if is_there { :repeated_column(column) } else { :missing_column(column) }
+    expect read(text) fails Invalid { problem, .. } and problem == expected
+  } else {
+    expect summary(text) == []
+  }
+}
+
 type Place = Int where 0 <= it <= 3
 type Places = List<Place> where it.size <= 3
 type Dittos = List<Places> where 1 <= it.size <= 4
