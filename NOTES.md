@@ -20,7 +20,8 @@
 - Sites are listed richest first. Those that show the same result keep the order of the records.
 - If several sites share the smallest total, a refusal names the first.
 - A site is shown as it was first spelled.
-- The separator is one that gives the header its three columns, whatever the other rows hold.
+- The separator is one that gives the header the most of its three columns, whatever the other rows
+  hold.
 - Only the first fault in the records is reported.
 - A count with no digit in it, even `NA` or `-`, is taken for a mark of presence and not for 0. It
   stops the comparison even if another row counts that species at that site.

@@ -65,22 +65,25 @@ pub fn read(text: Str) -> Survey {
 }
 
 // The guess goes by the shape of the first rows, so a line of spaces or a heading such as "a;b;c;d"
-// can mislead it. What settles it is which separator gives the header its three columns.
+// can mislead it. It only settles a tie between those that give the header the most of its columns.
 fn separator_of(text: Str) -> csv.Separator {
-  guess = csv.guess_separator(text)
-  candidates: List<csv.Separator> = [guess, ',', ';', '\t', '|']
-  candidates.first_where(separator => has_header(text, separator)) else guess
+  candidates: List<csv.Separator> = [csv.guess_separator(text), ',', ';', '\t', '|']
+  candidates.max_by(separator => columns_named(text, separator)) else never
 }
 
-fn has_header(text: Str, separator: csv.Separator) -> Bool {
-  var reader = csv.reader(text, separator), sheet = Sheet {}
-  while sheet.layout is none {
-    if not (reader.next() catch _ { false }) { return false }
-    sheet.add_row(reader.row, separator) catch _ { return false }
+fn columns_named(text: Str, separator: csv.Separator) -> Int {
+  var reader = csv.reader(text, separator)
+  while (reader.next() catch _ { false }) {
+    if is_empty_row(reader.row) { continue }
+    names = reader.row.map(name => survey.name_key(name))
+    return Column.all.count(column => names.has(column.name))
   }
 
-  true
+  0
 }
+
+// A spreadsheet saves an empty row as ",,".
+fn is_empty_row(row: [Text]) -> Bool { row.all(cell => unicode.trim(cell).is_empty()) }
 
 fn read_rows(edit reader: csv.Reader, separator: csv.Separator) -> Survey {
   proved require is_plain(reader)
@@ -142,9 +145,7 @@ fn Sheet.add_row(edit self, row: [Text], separator: csv.Separator) {
   }
 
   if has_ditto_marks(row, separator) { fail Problem.ditto_mark }
-
-  // A spreadsheet saves an empty row as ",,".
-  if row.all(cell => unicode.trim(cell).is_empty()) { return }
+  if is_empty_row(row) { return }
   if @layout is some(layout) { layout.tally(row, edit @found) } else { @layout = Layout(row) }
 }
 

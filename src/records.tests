@@ -197,8 +197,11 @@ type Heading = named(Column) | other(List<Separator>)
 test "a header is only blamed for a fault that it has" (
   separator: Separator,
   above: List<Bool>,
-  headings: List<Heading>,
+  drawn: List<Heading>,
+  has_every_column: Bool,
 ) {
+  headings = drawn
+    + if has_every_column { Column.all.map(column => Heading.named(column)) } else { [] }
   cells = headings.map(heading => match heading {
     :named(column) => "{column.name}"
     :other(marks) => marks.filter(mark => mark != separator).map(mark => "a{mark.text}").join("")
