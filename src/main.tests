@@ -99,6 +99,15 @@ test "a larger size is refused, with the smallest site named" with scenarios {
   })
 }
 
+test "so is a size that doesn't fit in 128 bits" with scenarios {
+  with_tool(() => {
+    expect run_command("-n 170141183460469231731687303715884105728 birds.csv") == refusal(
+      "the records can't support a sample of 170,141,183,460,469,231,731,687,303,715,884,105,728, "
+        + "since the smallest site, \"Marsh\", has only 20 individuals"
+    )
+  })
+}
+
 test "a species marked present without a count stops the comparison" with scenarios {
   (cell, mark) = each(("x", `marked "x"`), ("", "listed"))
   with_tool(() => {
