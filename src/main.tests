@@ -108,6 +108,18 @@ test "so is a size that doesn't fit in 128 bits" with scenarios {
   })
 }
 
+type Zeros = Int where 2 <= it <= 10_000
+
+test "so is a size of any length" (leading: u64, zeros: Zeros) with scenarios {
+  size = "{max(leading, 1)}{"0".repeat(zeros)}"
+  with_tool(() => {
+    expect run_command("-n {size} birds.csv") == refusal(
+      "the records can't support a sample of {size.with_commas()}, since the smallest site, "
+        + "\"Marsh\", has only 20 individuals"
+    )
+  })
+}
+
 test "a species marked present without a count stops the comparison" with scenarios {
   (cell, mark) = each(("x", `marked "x"`), ("", "listed"))
   with_tool(() => {
