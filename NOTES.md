@@ -29,4 +29,4 @@
   are skipped.
 - A quoted cell is taken for two ditto marks if it has the separator at one end, and the separator or
   a line break at the other, as `","` does. Any other quoted cell may run over several lines.
-- A size below 1, or above 2^127 - 1, is a wrong command line.
+- A size below 1 is a wrong command line.

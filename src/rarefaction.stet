@@ -1,9 +1,22 @@
 // Compares sites by the number of species to expect in samples of one size.
+import big
 import ./chance { Count }
 import ./survey { Site }
 
-// This is wider than a Count, so that even a request that no site could meet gets its site named.
-pub type Request = i128 where it >= 1, "must be at least 1"
+// This has no upper limit, so that even a request that no site could meet gets its site named.
+pub type Request { size: big.Integer }
+  claim @size.value() >= 1
+
+pub Request is Shown, FromText {
+  misfit = "must be a whole number, and at least 1"
+
+  fn text(self) -> Text { @size.decimal() }
+
+  fn read(text: Str) -> Request? {
+    size = try big.Integer.parse_decimal(text, max_digits: text.size)
+    if size.compare(big.Integer.from_int(1)) >= 0 { Request { size } } else { none }
+  }
+}
 
 pub type Refusal =
   | no_sites
@@ -30,16 +43,17 @@ pub fn compare(sites: [Site], requested: Request?) -> Comparison {
 }
 
 fn sample_size(sites: [Site], requested: Request?) -> Count {
-  claim fails == (sites.is_empty() or sites.any(site => site.total < (requested else 1)))
+  spec least = if requested is some(request) { request.size.value() } else { 1 }
+  claim fails == (sites.is_empty() or sites.any(site => site.total < least))
   claim if succeeds { result >= 1 and sites.all(site => result <= site.total) }
   claim if succeeds {
-    if requested is some(size) { result == size } else { sites.any(site => result == site.total) }
+    if requested is not none { result == least } else { sites.any(site => result == site.total) }
   }
 
-  claim if requested is some(size) and sites.all(site => site.total > 0) and not sites.is_empty() {
+  claim if requested is not none and sites.all(site => site.total > 0) and not sites.is_empty() {
     succeeds
       or fails Refusal.too_large(asked, name, total)
-        and asked == size
+        and asked.size.value() == least
         and sites.any(site => site.name == name and site.total == total)
         and sites.all(site => total <= site.total)
   }
@@ -52,9 +66,9 @@ fn sample_size(sites: [Site], requested: Request?) -> Count {
   smallest = sites.min_by(site => site.total) else fail Refusal.no_sites
   if smallest.total == 0 { fail Refusal.empty_site(smallest.name) }
 
-  size = requested else return smallest.total
-  if size > smallest.total { fail Refusal.too_large(size, smallest.name, smallest.total) }
-  Int(size)
+  request = requested else return smallest.total
+  if request.size.to_int() is some(size) and size <= smallest.total { return size }
+  fail Refusal.too_large(request, smallest.name, smallest.total)
 }
 
 fn row_for(site: Site, size: Count) -> Row {

@@ -9,6 +9,8 @@ fn sites_of(sites: [(Str, List<Count>)]) -> List<Site> {
   survey.sites.values()
 }
 
+fn request(size: Int) -> Request { Request.read("{size}") else panic("it's at least 1") }
+
 test "the size defaults to the smallest total, where that site gets its observed count" {
   comparison = compare(sites_of([("Wood", [3, 1]), ("Marsh", [1, 0, 1])]), none)
   expect comparison.size == 2
@@ -20,10 +22,10 @@ test "the size defaults to the smallest total, where that site gets its observed
 
 test "a request may be as large as the smallest total, and no larger" {
   sites = sites_of([("Wood", [9]), ("Marsh", [2, 3]), ("Heath", [5])])
-  expect compare(sites, 1).size == 1
-  expect compare(sites, 5).size == 5
-  expect compare(sites, 6) fails Refusal.too_large(6, "Marsh", 5)
-  expect compare(sites, 10) fails Refusal.too_large(10, "Marsh", 5)
+  expect compare(sites, request(1)).size == 1
+  expect compare(sites, request(5)).size == 5
+  expect compare(sites, request(6)) fails Refusal.too_large(request(6), "Marsh", 5)
+  expect compare(sites, request(10)) fails Refusal.too_large(request(10), "Marsh", 5)
 }
 
 test "there has to be something to sample" {
@@ -53,6 +55,6 @@ test "the result is the average over every possible sample" (seen: List<Species>
     }
 
     average = i128(species_found) * chance.certain / samples
-    expect (compare(sites, size).rows[0].expected - average).abs() <= 20
+    expect (compare(sites, request(size)).rows[0].expected - average).abs() <= 20
   }
 }
