@@ -4,6 +4,11 @@
 - **Should a site where nothing was counted stop the comparison?** It would make the default size 0,
   and every site would score 0. For now the comparison is refused, with that site named.
 - **Are two rows for the same species and site two visits, or a mistake?** For now they're added up.
+- **Should a row be refused if it's good CSV, but may be a slip?** For now it's read as CSV says, with
+  no warning. README.md lists the cases. Refusing the first would also refuse a true count of 1 beside
+  an elevation of 200, and refusing the second would rule out notes of several lines.
+- **Should Turkish names match across capitals?** For now `IŞIK` and `Işık` are two names, as are
+  `İPEK` and `ipek`. Matching them would also merge different words, such as `kır` and `kir`.
 
 ## Rules that must always hold
 1. A site's result is the sum of its species' hypergeometric chances of turning up, however large
@@ -23,10 +28,9 @@
 - The separator is one that gives the header the most of its three columns, whatever the other rows
   hold.
 - Only the first fault in the records is reported.
-- A count with no digit in it, even `NA` or `-`, is taken for a mark of presence and not for 0. It
+- A count with no digit from 0 to 9, even `NA`, `-` or `１２`, is taken for a mark of presence. It
   stops the comparison even if another row counts that species at that site.
-- A row with more or fewer cells than the header is refused, so `1,200` isn't read as 1. Empty rows
-  are skipped.
+- A row with more or fewer cells than the header is refused. Empty rows are skipped.
 - A quoted cell is taken for two ditto marks if it has the separator at one end, and the separator or
   a line break at the other, as `","` does. Any other quoted cell may run over several lines.
 - A size below 1 is a wrong command line.

@@ -35,7 +35,7 @@ The size is the smallest site's total, unless `--size` (or `-n`) asks for less:
     rarefy: the records can't support a sample of 25, since the smallest site, "Marsh", has only 20 individuals
 
 With no file, or `-`, it reads standard input. It exits with 1 if the records or the size are refused,
-2 for a wrong command line or a file that can't be read, and 3 if the output couldn't be written.
+2 for a wrong command line or a file that can't be read, and 3 if the table couldn't be written.
 
 ## What a figure promises
 
@@ -52,13 +52,23 @@ Sites are ranked by the figures shown, so a gap of 0.0001 doesn't always mean th
 - A count is a whole number in plain digits, and 0 means absent. A blank, or a mark such as `x` or
   `present`, stops the comparison with an explanation.
 - Rows for the same species and site add up. Names match whatever their case, extra spaces or
-  invisible characters, such as a soft hyphen or a zero-width space.
-- A ditto mark (`"` alone in a cell) is refused, since CSV would take all that's between two of them
-  for one cell.
+  invisible characters, such as a soft hyphen or a zero-width space. Turkish İ and ı are the exception:
+  they don't match i and I.
+- Ditto marks that are typed as a bare `"` are refused, since CSV would take all that's between two of
+  them for one cell.
 - A site may total up to 9,223,372,036,854,775,807 individuals.
 
-A million rows take a few seconds. The slowest case is a species that a sample holds just under 48 of
-on average, at a huge site, which takes about a tenth of a millisecond.
+Some slips leave a good file with another meaning, and get no warning:
+- Under `site,species,count,note`, the row `Wood,wren,1,200` is a count of 1 with the note "200". Write
+  counts without commas.
+- A cell that opens with a quote, as in `"big`, runs on to the next one, as in `5"`. Any rows between
+  them are part of that cell, and aren't counted.
+- A site or a species that's written as `ditto`, or as a `"` that a spreadsheet has quoted, is a name
+  like any other.
+
+A million rows usually take a few seconds. The slowest case is a species that a sample holds just under
+48 of on average, at a huge site. That takes about a tenth of a millisecond, so a million of them would
+take about two minutes.
 
 ## What's proved, and what's tested
 

@@ -149,6 +149,15 @@ test "a malformed row is refused" {
   expect problem_in("\"Wood,wren,1\n") == Invalid { line: 2, problem: :bad_csv(:unclosed_quote) }
 }
 
+// README.md lists these, and NOTES.md asks whether they should be refused.
+test "a slip that leaves good CSV is read as it's written" {
+  header = "site,species,count,note\n"
+  expect summary("{header}Wood,wren,1,200\n") == ["Wood: [1]"]
+  expect summary("{header}Wood,wren,3,\"big\nWood,jay,2,5\"\n") == ["Wood: [3]"]
+  expect summary("{header}Wood,wren,3,\nMarsh,wren,1,\nMarsh,\"\"\"\",2,\n")
+    == ["Wood: [3]", "Marsh: [1, 2]"]
+}
+
 test "damaged input is read or refused, and never panics" (position: u16, new_byte: Ascii?) {
   var input = copy "site,species,count\r\n\"Wood, east\",wren,30\n,,\nMarsh,coot,2\n".bytes
   index = Int(position) % input.size

@@ -42,6 +42,7 @@ test "other differences do make a new name" {
     ("Plot 1 2", "Plot 12"),
     ("Plot 1.2", "Plot 1-2"),
     ("Pr\u{e9}", "Pre"),
+    ("k\u{131}r", "kir"),
     ("Parus major", "major Parus"),
     ("Parus major", "Parus major major"),
     ("\u{68ee}", "\u{6797}"),
