@@ -31,7 +31,6 @@ proof fn rounding_is_fair(row: Row, site: Site, size: Int) {
   all = chance.draws(site.total, size)
   shown = rounded(row).units * (chance.certain / 10_000)
   mul_monotonic(shown - chance.certain / 20_000, row.expected, all)
-  mul_monotonic(row.expected, shown + chance.certain / 20_000, all)
 }
 
 // `units` is in ten-thousandths of a species, and `half` and `margin` in units of 10^-15. The exact

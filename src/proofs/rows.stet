@@ -92,7 +92,6 @@ proof fn first_rows_are_valid(rows: [List<Text>], size: Int, separator: csv.Sepa
   claim is_valid(rows[..size], separator)
 
   if header_at(rows[..size]) is some(top) {
-    prove header_at(rows) == top
     entries_split(rows[top], rows, top + 1, size, rows.size)
 
     // No count is negative, so the later rows can only add to a site's total.

@@ -186,7 +186,6 @@ proof fn series_is_accurate(missing: Int, count: Int, size: Int, total: Int) {
   first_tail_is_miss(count, size, total)
   tail_is_fraction(0, count, size, total)
   (misses, all) = (draws(total - count, size), draws(total, size))
-  prove 0 <= misses <= all
   prove missing * all <= certain * misses
   prove certain * misses <= (missing + last_term) * all
 }
