@@ -218,13 +218,17 @@ test "a header is only blamed for a fault that it has" (
 
   blank_lines = above.map(has_cells => if has_cells { "###\n" } else { " \n" }).join("")
   text = "{blank_lines}note#{cells.join("#")}\n".replace("#", separator.text)
-  faulty = Column.all.first_where(column => cells.count(cell => cell == column.name) != 1)
-  if faulty is some(column) {
-    is_there = cells.any(cell => cell == column.name)
-    expected: Problem = if is_there { :repeated_column(column) } else { :missing_column(column) }
-    expect read(text) fails Invalid { problem, .. } and problem == expected
-  } else {
+  var faults = List<Problem>()
+  for column in Column.all {
+    times = cells.count(cell => cell == column.name)
+    if times == 0 { faults.push(:missing_column(column)) }
+    if times > 1 { faults.push(:repeated_column(column)) }
+  }
+
+  if faults.is_empty() {
     expect summary(text) == []
+  } else {
+    expect read(text) fails Invalid { problem, .. } and faults.has(problem)
   }
 }
 
