@@ -1,14 +1,7 @@
 # Notes
 
 ## Open questions
-- **Should a site where nothing was counted stop the comparison?** It would make the default size 0,
-  and every site would score 0. For now the comparison is refused, with that site named.
-- **Are two rows for the same species and site two visits, or a mistake?** For now they're added up.
-- **Should a row be refused if it's good CSV, but may be a slip?** For now it's read as CSV says, with
-  no warning. README.md lists the cases. Refusing the first would also refuse a true count of 1 beside
-  an elevation of 200, and refusing the second would rule out notes of several lines.
-- **Should Turkish names match across capitals?** For now `IŞIK` and `Işık` are two names, as are
-  `İPEK` and `ipek`. Matching them would also merge different words, such as `kır` and `kir`.
+None.
 
 ## Rules that must always hold
 1. A site's result is the sum of its species' hypergeometric chances of turning up, however large
@@ -20,8 +13,13 @@
 5. A species that's marked present without a count stops the comparison. It's never guessed at or
    left out.
 6. Every individual in my records counts once, for its own site and species.
+7. An expected figure on a curve is exactly the one that the table would give that site at that size,
+   and no curve goes past its site's total.
+8. A standard deviation is that of the species in all samples of that size, to within 0.0001 for a
+   site of up to 5,000 species. It's precisely 0.0000 at size 1 and at the site's full size.
 
 ## Other rules
+- A site where nothing was counted stops the comparison, and is named.
 - Sites are listed richest first. Those that show the same result keep the order of the records.
 - If several sites share the smallest total, a refusal names the first.
 - A site is shown as it was first spelled.
@@ -34,3 +32,5 @@
 - A quoted cell is taken for two ditto marks if it has the separator at one end, and the separator or
   a line break at the other, as `","` does. Any other quoted cell may run over several lines.
 - A size below 1 is a wrong command line.
+- A fault in the records or the size is reported before a curve that's too long.
+- In a curve, a line break in a name means a line feed or a carriage return.
