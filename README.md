@@ -34,8 +34,29 @@ The size is the smallest site's total, unless `--size` (or `-n`) asks for less:
     $ out/rarefy --size 25 birds.csv
     rarefy: the records can't support a sample of 25, since the smallest site, "Marsh", has only 20 individuals
 
-With no file, or `-`, it reads standard input. It exits with 1 if the records or the size are refused,
-2 for a wrong command line or a file that can't be read, and 3 if the table couldn't be written.
+With no file, or `-`, it reads standard input. It exits with 1 if the records, the size or the step are
+refused, 2 for a wrong command line or a file that can't be read, and 3 if the results couldn't be
+written.
+
+## Curves
+
+`--curve STEP` prints each site's rarefaction curve as CSV, in place of the table:
+
+    $ out/rarefy --curve 25 birds.csv
+    site,size,expected
+    Marsh,20,4.0000
+    Wood,20,3.2134
+    Wood,25,3.4551
+    Wood,50,4.4077
+    Wood,70,5.0000
+
+- A curve ends at its site's total, or at `--size` if that's given. It has a line for each multiple of
+  STEP, one for its end, and one for the size that the table would compare at.
+- Sites come in the table's order. A name is quoted only if it holds a comma, a quote or a line break.
+  Nothing else in it is changed, not even a control character or a leading `=`, so take care with
+  records that you don't trust.
+- A curve may have up to 10,000 lines. If one would have more, nothing is printed, and the first such
+  site is named.
 
 ## What a figure promises
 

@@ -1,21 +1,26 @@
-// rarefy [-n SIZE] [FILE]
+// rarefy [-n SIZE] [--curve STEP] [FILE]
 must only panic explicitly
 
 import cli
 import io
 import system
+import ./curves
 import ./rarefaction
 import ./records
 import ./report
+import ./survey { Site }
 
 // Compares survey sites by the number of species to expect in samples of one size.
 // FILE, or else standard input, is CSV with the columns site, species and count.
 data Options {
   file: cli.FileOrDash?,
-  size: rarefaction.Request?,  // individuals in each sample (default: the smallest site's total)
+  size: rarefaction.Request?,   // individuals in each sample (default: the smallest site's total)
+  curve: rarefaction.Request?,  // print each site's curve as CSV, at every multiple of STEP
 }
 
-Options is cli.Cli { file as "FILE", size as "-n --size SIZE" }
+Options is cli.Cli {
+  file as "FILE", size as "-n --size SIZE", curve as "--curve STEP"
+}
 
 fn read_input(file: cli.FileOrDash?) -> List<u8> {
   claim if succeeds {
@@ -26,6 +31,24 @@ fn read_input(file: cli.FileOrDash?) -> List<u8> {
   reader.read_all()
 }
 
+fn results(sites: [Site], options: Options) -> Text {
+  // The output is the table or the curves that were asked for, and it's refused just when they are.
+  claim if options.curve is some(step) {
+    if curves.draw(sites, options.size, step) returns drawn {
+      succeeds and result == report.curves_as_csv(drawn)
+    } else {
+      curves.draw(sites, options.size, step) fails refusal and fails refusal
+    }
+  } else if rarefaction.compare(sites, options.size) returns comparison {
+    succeeds and result == report.results(comparison)
+  } else {
+    rarefaction.compare(sites, options.size) fails refusal and fails refusal
+  }
+
+  step = options.curve else return report.results(rarefaction.compare(sites, options.size))
+  report.curves_as_csv(curves.draw(sites, options.size, step))
+}
+
 // Prints the message on standard error, with any control characters escaped, and returns the code.
 fn stop(exit_code: u8, message: Str) -> u8 {
   io.report(exit_code, "rarefy: {system.unquoted_line(message)}")
@@ -33,11 +56,11 @@ fn stop(exit_code: u8, message: Str) -> u8 {
 
 fn main() -> u8 {
   // No results are printed unless every record was read and the sites could be compared.
-  claim before io.write_stdout(_) { records.read returned _ and rarefaction.compare returned _ }
+  claim before io.write_stdout(_) { records.read returned _ and results returned _ }
 
-  // Each step is taken once, on what the one before gave, and at the size that was asked for.
+  // Each step is taken once, on what the one before gave, and with the options that were given.
   claim cli.read<Options>.calls.size <= 1 and read_input.calls.size <= 1
-  claim records.read.calls.size <= 1 and rarefaction.compare.calls.size <= 1
+  claim records.read.calls.size <= 1 and results.calls.size <= 1
   claim before read_input(file) {
     any cli.read<Options>(_, _, _, _, _) returned options { identical(file, options.file) }
   }
@@ -46,30 +69,30 @@ fn main() -> u8 {
     any read_input(_) returned input { text.bytes == input }
   }
 
-  claim before rarefaction.compare(sites, size) {
+  claim before results(sites, given) {
     any records.read(_) returned survey { identical(sites, survey.sites.values()) }
-      and any cli.read<Options>(_, _, _, _, _) returned options { size == options.size }
+      and any cli.read<Options>(_, _, _, _, _) returned options { identical(given, options) }
   }
 
-  // What's printed is that comparison, and nothing else but the help.
+  // What's printed is those results, and nothing else but the help.
   claim before io.write_stdout(output) {
-    any rarefaction.compare(_, _) returned comparison { output == report.results(comparison) }
+    any results(_, _) returned text { output == text }
   }
 
   claim io.write_stdout.calls.size <= 1
   claim never uses Stdout except [cli.read, cli.report, io.write_stdout]
 
-  // No step is left out, and the exit code says whether the table was written.
+  // No step is left out, and the exit code says whether the results were written.
   claim cli.read<Options> called
   claim after cli.read<Options>(_, _, _, _, _) returned _ { read_input called }
   claim after read_input(_) returned input { not is_utf8(input) or records.read called }
-  claim after records.read(_) returned _ { rarefaction.compare called }
-  claim after rarefaction.compare(_, _) returned _ { io.write_stdout called }
+  claim after records.read(_) returned _ { results called }
+  claim after results(_, _) returned _ { io.write_stdout called }
   claim if cli.read<Options> returned _ { (result == 0) == (io.write_stdout returned _) }
 
   // A refusal is explained.
-  claim if records.read failed _ or rarefaction.compare failed _ { result == 1 }
-  claim after rarefaction.compare(_, _) failed refusal {
+  claim if records.read failed _ or results failed _ { result == 1 }
+  claim after results(_, _) failed refusal {
     any stop(_, message) returned _ { message == report.explain_refusal(refusal) }
   }
 
@@ -84,13 +107,11 @@ fn main() -> u8 {
     return stop(1, "line {e.line}: {report.explain_problem(e.problem)}")
   }
 
-  comparison = rarefaction.compare(survey.sites.values(), options.size) catch e {
+  output = results(survey.sites.values(), options) catch e {
     return stop(1, report.explain_refusal(e))
   }
 
-  io.write_stdout(report.results(comparison)) catch e {
-    return stop(3, "the output is incomplete: {e}")
-  }
+  io.write_stdout(output) catch e { return stop(3, "the output is incomplete: {e}") }
 
   0
 }

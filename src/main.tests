@@ -203,6 +203,89 @@ test "output that's lost exits with 3" with scenarios {
   })
 }
 
+// ## Curves
+
+test "a curve has the multiples of the step, the shared size and its end" with scenarios {
+  with_tool(() => {
+    expect run_command("--curve 25 birds.csv") == CommandResult {
+      stdout: """
+        site,size,expected
+        Marsh,20,4.0000
+        Wood,20,3.2134
+        Wood,25,3.4551
+        Wood,50,4.4077
+        Wood,70,5.0000
+
+        """,
+    }
+  })
+}
+
+test "a step may be of any length" with scenarios {
+  step = each("71", "9223372036854775807", "9223372036854775808", "9".repeat(6000))
+  with_tool(() => {
+    expect run_command("--curve {step} birds.csv").stdout
+      == "site,size,expected\nMarsh,20,4.0000\nWood,20,3.2134\nWood,70,5.0000\n"
+  })
+}
+
+test "any other step is a wrong command line" with scenarios {
+  with_tool(() => {
+    for step in ["0", "-3", "2.5", "ten", "1e3", "5 --curve 6", ""] {
+      run = run_command("birds.csv --curve {step}")
+      expect run.exit_code == 2 and run.stdout == "" and run.stderr.contains("curve")
+    }
+  })
+}
+
+test "a site is quoted only if it holds a comma, a quote or a line break" with scenarios {
+  (cell, written) = each(
+    ("a,b", `"a,b"`),
+    (`"5"" pond"`, `"5"" pond"`),
+    ("\"a\nb\"", "\"a\nb\""),
+    ("\"a\rb\"", "\"a\rb\""),
+    (`"a;b c"`, "a;b c"),
+    ("\u{feff}a", "\u{feff}a"),
+    ("=a\tb", "=a\tb"),
+  )
+  with_tool(() => {
+    expect run_command("--curve 5000", input: "site;species;count\r\n{cell};wren;1234\r\n").stdout
+      == "site,size,expected\n{written},1234,1.0000\n"
+  })
+}
+
+fn long_curve(site: Str) -> CommandResult {
+  refusal("the curve for site \"{site}\" would have more than 10,000 lines. Choose a larger step")
+}
+
+test "the first site whose curve is too long is named" with scenarios {
+  records = "site,species,count\nPond,a,2\nPond,b,1\nLake,a,19999\nLake,b,1\nSea,a,50000\nSea,b,1\n"
+  with_tool(() => {
+    expect run_command("--curve 2", input: records) == long_curve("Lake")
+    expect run_command("--curve 3", input: records) == long_curve("Sea")
+    expect run_command("--curve 1 --size 3", input: records).stdout.lines().size == 10
+  })
+}
+
+test "a curve may have 10,000 lines, counting its end and the shared size" with scenarios {
+  (pond, lake, fits) =
+    each((4, 20_000, true), (4, 20_001, false), (3, 19_998, true), (3, 19_999, false))
+  with_tool(() => {
+    run = run_command("--curve 2", input: "site,species,count\nPond,a,{pond}\nLake,a,{lake}\n")
+    expect if fits { run.stdout.count("Lake") == 10_000 } else { run == long_curve("Lake") }
+  })
+}
+
+test "what the table refuses is refused in the same way with an option" with scenarios {
+  option = each("--curve 5", "--curve 1")
+  with_tool(() => {
+    expect run_command("{option} --size 25 birds.csv") == run_command("--size 25 birds.csv")
+    for rows in ["", "Sea,cod,900000\nBare,wren,0\n", "Sea,cod,900000\nWood,owl,x\n"] {
+      expect run_command(option, input: "site,species,count\n{rows}") == run_on(rows)
+    }
+  })
+}
+
 // ## The whole command against a model
 // The model is written from the spec and the notes, and calls none of the program's code.
 
@@ -288,6 +371,35 @@ test "the command agrees with a model" (visits: Visits, requested: SmallSize?) w
       expected.sort_with((a, b) => a[3] > b[3])
       expect shown == expected
     }
+  })
+}
+
+test "the curves agree with a model" (visits: Visits, requested: SmallSize?, step: SmallSize)
+    with scenarios {
+  var sites = model_sites(visits)
+  least = sites.map(site => site.counts.sum()).min() else never
+  shared_size = requested else least
+  options = if requested is none { "" } else { "-n {shared_size}" }
+
+  with_tool(() => {
+    run = run_command("--curve {step} {options}", input: as_csv(visits))
+    if least == 0 or shared_size > least {
+      expect run == run_command(options, input: as_csv(visits))
+      return
+    }
+
+    var expected = "site,size,expected\n"
+    sites.sort_with((a, b) => model_line(a, shared_size)[3] > model_line(b, shared_size)[3])
+    for site in sites {
+      end = requested else site.counts.sum()
+      for size in 1..=end {
+        if size % step == 0 or size == shared_size or size == end {
+          expected.add("{site.name},{size},{model_line(site, size)[3]}\n")
+        }
+      }
+    }
+
+    expect run == CommandResult { stdout: expected }
   })
 }
 

@@ -3,8 +3,9 @@ import big
 import ./chance { Count }
 import ./survey { Site }
 
-// This has no upper limit, so that even a request that no site could meet gets its site named.
-pub type Request { size: big.Integer }
+// A sample size, or the step between a curve's sizes. It has no upper limit, so that even a request
+// that no site could meet gets its site named.
+pub type Request { pub readonly size: big.Integer }
   claim @size.value() >= 1
 
 pub Request is Shown, FromText {
@@ -22,6 +23,7 @@ pub type Refusal =
   | no_sites
   | empty_site(name: Text)
   | too_large(requested: Request, name: Text, total: Count)
+  | long_curve(name: Text)
 
 // This is in units of 10^-18 species, like a Chance. No list has room for more than 2^48 species.
 pub type Expected = i128 where 0 <= it <= (1 << 48) * chance.certain
@@ -42,7 +44,7 @@ pub fn compare(sites: [Site], requested: Request?) -> Comparison {
   Comparison { size, rows: sites.map(site => row_for(site, size)) }
 }
 
-fn sample_size(sites: [Site], requested: Request?) -> Count {
+pub fn sample_size(sites: [Site], requested: Request?) -> Count {
   spec least = if requested is some(request) { request.size.value() } else { 1 }
   claim fails == (sites.is_empty() or sites.any(site => site.total < least))
   claim if succeeds { result >= 1 and sites.all(site => result <= site.total) }
@@ -71,7 +73,7 @@ fn sample_size(sites: [Site], requested: Request?) -> Count {
   fail Refusal.too_large(request, smallest.name, smallest.total)
 }
 
-fn row_for(site: Site, size: Count) -> Row {
+pub fn row_for(site: Site, size: Count) -> Row {
   require size <= site.total
   claim result.site == site.name and result.individuals == site.total
   claim result.observed == site.counts.values().count(count => count > 0)

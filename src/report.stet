@@ -1,6 +1,8 @@
-// The words that the user sees: the table of results, and the reasons for giving none.
+// The words that the user sees: the table of results or the curves, and the reasons for giving
+// none.
 import unicode
 import ./chance
+import ./curves { Curve }
 import ./rarefaction { Comparison, Refusal, Request, Row }
 import ./records { Problem, Record }
 import ./survey { Site }
@@ -56,6 +58,23 @@ fn ranked(rows: [Row]) -> List<Row> {
   rows.sorted_by(row => -rounded(row).units)
 }
 
+pub fn curves_as_csv(drawn: [Curve]) -> Text {
+  var text = "site,size,expected\n"
+  for curve in drawn.sorted_by(curve => -rounded(curve.compared).units) {
+    for point in curve.points {
+      text.add("{csv_cell(point.row.site)},{point.size},{rounded(point.row)}\n")
+    }
+  }
+
+  text
+}
+
+// The csv library would also quote a name that starts with a byte-order mark.
+fn csv_cell(name: Str) -> Text {
+  needs_quotes = name.bytes.any(byte => byte is ',' | '"' | '\n' | '\r')
+  if needs_quotes { "\"" + name.replace("\"", "\"\"") + "\"" } else { name }
+}
+
 fn rounded(row: Row) -> Richness {
   spec half = chance.certain / 20_000
   claim never panics
@@ -72,7 +91,9 @@ spec fn counted(count: Int) -> [u8] {
 }
 
 pub fn explain_refusal(refusal: Refusal) -> Text {
-  claim if refusal is :empty_site(name) | :too_large(_, name, _) { result.contains(name) }
+  claim if refusal is :empty_site(name) | :too_large(_, name, _) | :long_curve(name) {
+    result.contains(name)
+  }
 
   match refusal {
     :no_sites => "there are no records to compare"
@@ -82,6 +103,9 @@ pub fn explain_refusal(refusal: Refusal) -> Text {
     :too_large(requested, name, total) =>
       "the records can't support a sample of {requested.text().with_commas()}, since the smallest "
         + "site, \"{name}\", has only {individuals(total)}"
+    :long_curve(name) =>
+      "the curve for site \"{name}\" would have more than {curves.max_lines.with_commas()} lines. "
+        + "Choose a larger step"
   }
 }
 
