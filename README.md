@@ -38,6 +38,24 @@ With no file, or `-`, it reads standard input. It exits with 1 if the records, t
 refused, 2 for a wrong command line or a file that can't be read, and 3 if the results couldn't be
 written.
 
+## Standard deviations
+
+`--sd` adds the standard deviation of the number of species, over all samples of that size:
+
+    $ out/rarefy --sd birds.csv
+    Compared at a sample of 20 individuals
+
+    Site   Individuals  Observed species  Expected species  Standard deviation
+    Marsh           20                 4            4.0000              0.0000
+    Wood            70                 5            3.2134              0.7834
+
+This is the spread among samples of your records. It's not a confidence interval for the whole
+community, and it's 0 at a site's full size only because there's just one such sample.
+
+If `q(k)` is the chance that a sample misses `k` given individuals, the variance is the sum of
+`q(a)(1 − q(a))` over the species' counts, plus twice the sum of `q(a + b) − q(a)q(b)` over all pairs of
+species (Heck, van Belle and Simberloff, 1975).
+
 ## Curves
 
 `--curve STEP` prints each site's rarefaction curve as CSV, in place of the table:
@@ -52,6 +70,7 @@ written.
 
 - A curve ends at its site's total, or at `--size` if that's given. It has a line for each multiple of
   STEP, one for its end, and one for the size that the table would compare at.
+- `--sd` adds a last column, `sd`.
 - Sites come in the table's order. A name is quoted only if it holds a comma, a quote or a line break.
   Nothing else in it is changed, not even a control character or a leading `=`, so take care with
   records that you don't trust.

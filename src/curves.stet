@@ -11,7 +11,7 @@ pub data Point { size: Count, row: Row }
 // `compared` is the site's row at the size that all the sites share, which ranks the curves.
 pub data Curve { compared: Row, points: List<Point> }
 
-pub fn draw(sites: [Site], requested: Request?, step: Request) -> List<Curve> {
+pub fn draw(sites: [Site], requested: Request?, step: Request, with_sd: Bool) -> List<Curve> {
   shared_size = rarefaction.sample_size(sites, requested)
 
   // No total is above the largest Int, so any longer step gives the same sizes as that one.
@@ -22,19 +22,21 @@ pub fn draw(sites: [Site], requested: Request?, step: Request) -> List<Curve> {
     }
   }
 
-  sites.map(site => curve_for(site, stride, shared_size, end_of(site, requested, shared_size)))
+  sites.map(
+    site => curve_for(site, stride, shared_size, end_of(site, requested, shared_size), with_sd)
+  )
 }
 
 fn end_of(site: Site, requested: Request?, shared_size: Count) -> Count {
   if requested is none { site.total } else { shared_size }
 }
 
-fn curve_for(site: Site, step: Count, shared_size: Count, end: Count) -> Curve {
+fn curve_for(site: Site, step: Count, shared_size: Count, end: Count, with_sd: Bool) -> Curve {
   require step >= 1, 1 <= shared_size <= end <= site.total
 
-  points =
-    sizes(step, shared_size, end).map(size => Point { size, row: rarefaction.row_for(site, size) })
-  Curve { compared: rarefaction.row_for(site, shared_size), points }
+  points = sizes(step, shared_size, end)
+    .map(size => Point { size, row: rarefaction.row_for(site, size, with_sd) })
+  Curve { compared: rarefaction.row_for(site, shared_size, with_sd: false), points }
 }
 
 // How many `sizes` there are, without listing what may be billions of them.

@@ -1,4 +1,4 @@
-// rarefy [-n SIZE] [--curve STEP] [FILE]
+// rarefy [-n SIZE] [--curve STEP] [--sd] [FILE]
 must only panic explicitly
 
 import cli
@@ -14,8 +14,9 @@ import ./survey { Site }
 // FILE, or else standard input, is CSV with the columns site, species and count.
 data Options {
   file: cli.FileOrDash?,
-  size: rarefaction.Request?,   // individuals in each sample (default: the smallest site's total)
+  size: rarefaction.Request?,  // individuals in each sample (default: the smallest site's total)
   curve: rarefaction.Request?,  // print each site's curve as CSV, at every multiple of STEP
+  sd: Bool,  // add the standard deviation of the species among samples of each size
 }
 
 Options is cli.Cli {
@@ -34,19 +35,20 @@ fn read_input(file: cli.FileOrDash?) -> List<u8> {
 fn results(sites: [Site], options: Options) -> Text {
   // The output is the table or the curves that were asked for, and it's refused just when they are.
   claim if options.curve is some(step) {
-    if curves.draw(sites, options.size, step) returns drawn {
+    if curves.draw(sites, options.size, step, options.sd) returns drawn {
       succeeds and result == report.curves_as_csv(drawn)
     } else {
-      curves.draw(sites, options.size, step) fails refusal and fails refusal
+      curves.draw(sites, options.size, step, options.sd) fails refusal and fails refusal
     }
-  } else if rarefaction.compare(sites, options.size) returns comparison {
+  } else if rarefaction.compare(sites, options.size, options.sd) returns comparison {
     succeeds and result == report.results(comparison)
   } else {
-    rarefaction.compare(sites, options.size) fails refusal and fails refusal
+    rarefaction.compare(sites, options.size, options.sd) fails refusal and fails refusal
   }
 
-  step = options.curve else return report.results(rarefaction.compare(sites, options.size))
-  report.curves_as_csv(curves.draw(sites, options.size, step))
+  step =
+    options.curve else return report.results(rarefaction.compare(sites, options.size, options.sd))
+  report.curves_as_csv(curves.draw(sites, options.size, step, options.sd))
 }
 
 // Prints the message on standard error, with any control characters escaped, and returns the code.

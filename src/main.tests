@@ -277,12 +277,117 @@ test "a curve may have 10,000 lines, counting its end and the shared size" with 
 }
 
 test "what the table refuses is refused in the same way with an option" with scenarios {
-  option = each("--curve 5", "--curve 1")
+  option = each("--curve 5", "--curve 1", "--sd", "--curve 5 --sd")
   with_tool(() => {
     expect run_command("{option} --size 25 birds.csv") == run_command("--size 25 birds.csv")
     for rows in ["", "Sea,cod,900000\nBare,wren,0\n", "Sea,cod,900000\nWood,owl,x\n"] {
       expect run_command(option, input: "site,species,count\n{rows}") == run_on(rows)
     }
+  })
+}
+
+// ## Standard deviations
+
+test "--sd adds a column to the table" with scenarios {
+  with_tool(() => {
+    expect run_command("--sd birds.csv") == CommandResult {
+      stdout: """
+        Compared at a sample of 20 individuals
+
+        Site   Individuals  Observed species  Expected species  Standard deviation
+        Marsh           20                 4            4.0000              0.0000
+        Wood            70                 5            3.2134              0.7834
+
+        """,
+    }
+  })
+}
+
+const dune_and_heath = """
+  site;species;count
+  "Dune, ""north""\";sp1;20
+  "Dune, ""north""\";sp2;1
+  "Dune, ""north""\";sp3;1
+  "Dune, ""north""\";sp4;1
+  "Dune, ""north""\";sp5;1
+  "Dune, ""north""\";sp6;1
+  "Dune, ""north""\";sp7;1
+  "Dune, ""north""\";sp8;0
+  Heath;sp1;5
+  Heath;sp2;5
+  Heath;sp3;3
+  heath;SP3;2
+  """
+
+test "--sd adds a column to the curves, whose separator is always a comma" with scenarios {
+  with_tool(() => {
+    expect run_command("--curve 5 --sd", input: dune_and_heath) == CommandResult {
+      stdout: """
+        site,size,expected,sd
+        "Dune, ""north""\",5,2.1538,0.8631
+        "Dune, ""north""\",10,3.3077,1.0659
+        "Dune, ""north""\",15,4.4615,1.0824
+        "Dune, ""north""\",20,5.6154,0.9231
+        "Dune, ""north""\",25,6.7692,0.4213
+        "Dune, ""north""\",26,7.0000,0.0000
+        Heath,5,2.7483,0.4363
+        Heath,10,2.9990,0.0316
+        Heath,15,3.0000,0.0000
+
+        """,
+    }
+  })
+}
+
+test "with --size, the curves end there and are ranked there" with scenarios {
+  records = dune_and_heath.replace(";", ",")
+  with_tool(() => {
+    expect run_command("--curve 1 --size 3 --sd", input: records) == CommandResult {
+      stdout: """
+        site,size,expected,sd
+        Heath,1,1.0000,0.0000
+        Heath,2,1.7143,0.4518
+        Heath,3,2.2088,0.5450
+        "Dune, ""north""\",1,1.0000,0.0000
+        "Dune, ""north""\",2,1.4154,0.4928
+        "Dune, ""north""\",3,1.6846,0.6798
+
+        """,
+    }
+  })
+}
+
+test "curves and their spread are accurate for huge counts" with scenarios {
+  records = """
+    site,species,count
+    Reef,sp1,6000000000000000000
+    Reef,sp2,2999999999999999994
+    Reef,sp3,3
+    Reef,sp4,2
+    Reef,sp5,1
+    Lagoon,sp1,999999999999999999
+    Lagoon,sp2,1
+    """
+
+  with_tool(() => {
+    expect run_command("--curve 4000000000000000000 --sd", input: records) == CommandResult {
+      stdout: """
+        site,size,expected,sd
+        Reef,1000000000000000000,2.6187,0.6882
+        Reef,4000000000000000000,3.9643,0.7761
+        Reef,8000000000000000000,4.8752,0.3352
+        Reef,9000000000000000000,5.0000,0.0000
+        Lagoon,1000000000000000000,2.0000,0.0000
+
+        """,
+    }
+  })
+}
+
+test "the help describes both options" with scenarios {
+  with_tool(() => {
+    help = run_command("--help").stdout
+    expect help.contains("--curve STEP") and help.contains("--sd")
   })
 }
 
@@ -341,14 +446,34 @@ fn model_line(site: ModelSite, size: Int) -> List<Text> {
   [site.name, "{total}", "{site.counts.count(count => count > 0)}", figure]
 }
 
-test "the command agrees with a model" (visits: Visits, requested: SmallSize?) with scenarios {
+// The exact standard deviation, rounded in the same way.
+fn model_sd(site: ModelSite, size: Int) -> Text {
+  total = site.counts.sum()
+  samples = choose(total, size)
+  var variance: i128 = 0  // This is multiplied by the square of `samples`.
+  for at, a in site.counts {
+    missing = choose(total - a, size)
+    variance += missing * (samples - missing)
+    for b in site.counts[..at] {
+      variance += 2 * (choose(total - a - b, size) * samples - missing * choose(total - b, size))
+    }
+  }
+
+  scaled = variance.mul_div(400_000_000, samples * samples, :floor) else never
+  units = (Int(scaled).isqrt() + 1) / 2
+  "{units / 10_000}.{(units % 10_000).zero_pad(4)}"
+}
+
+test "the command agrees with a model" (visits: Visits, requested: SmallSize?, with_sd: Bool)
+    with scenarios {
   sites = model_sites(visits)
   least = sites.map(site => site.counts.sum()).min() else never
   smallest = sites.first_where(site => site.counts.sum() == least) else never
   size = requested else least
 
   with_tool(() => {
-    run = run_command(if requested is none { "" } else { "-n {size}" }, input: as_csv(visits))
+    options = if requested is none { "" } else { "-n {size}" }
+    run = run_command(if with_sd { "{options} --sd" } else { options }, input: as_csv(visits))
     if least == 0 {
       expect run == refusal(
         "site \"{smallest.name}\" has no individuals, so there's no sample size that all the sites "
@@ -366,6 +491,9 @@ test "the command agrees with a model" (visits: Visits, requested: SmallSize?) w
 
       shown: List<List<Text>> = lines[3..].map(line => line.words().map(word => "{word}"))
       var expected = sites.map(site => model_line(site, size))
+      if with_sd {
+        for at, site in sites { expected[at].push(model_sd(site, size)) }
+      }
 
       // Every figure has one digit before the point, so they sort as text.
       expected.sort_with((a, b) => a[3] > b[3])
@@ -374,27 +502,35 @@ test "the command agrees with a model" (visits: Visits, requested: SmallSize?) w
   })
 }
 
-test "the curves agree with a model" (visits: Visits, requested: SmallSize?, step: SmallSize)
-    with scenarios {
+test "the curves agree with a model" (
+  visits: Visits,
+  requested: SmallSize?,
+  step: SmallSize,
+  with_sd: Bool,
+) with scenarios {
   var sites = model_sites(visits)
   least = sites.map(site => site.counts.sum()).min() else never
   shared_size = requested else least
   options = if requested is none { "" } else { "-n {shared_size}" }
 
   with_tool(() => {
-    run = run_command("--curve {step} {options}", input: as_csv(visits))
+    run = run_command(
+      "--curve {step} {options} {if with_sd { "--sd" } else { "" }}",
+      input: as_csv(visits),
+    )
     if least == 0 or shared_size > least {
       expect run == run_command(options, input: as_csv(visits))
       return
     }
 
-    var expected = "site,size,expected\n"
+    var expected = "site,size,expected{if with_sd { ",sd" } else { "" }}\n"
     sites.sort_with((a, b) => model_line(a, shared_size)[3] > model_line(b, shared_size)[3])
     for site in sites {
       end = requested else site.counts.sum()
       for size in 1..=end {
         if size % step == 0 or size == shared_size or size == end {
-          expected.add("{site.name},{size},{model_line(site, size)[3]}\n")
+          expected.add("{site.name},{size},{model_line(site, size)[3]}")
+          expected.add(if with_sd { ",{model_sd(site, size)}\n" } else { "\n" })
         }
       }
     }

@@ -1,6 +1,7 @@
 // Compares sites by the number of species to expect in samples of one size.
 import big
 import ./chance { Count }
+import ./spread { Deviation }
 import ./survey { Site }
 
 // A sample size, or the step between a curve's sizes. It has no upper limit, so that even a request
@@ -28,20 +29,27 @@ pub type Refusal =
 // This is in units of 10^-18 species, like a Chance. No list has room for more than 2^48 species.
 pub type Expected = i128 where 0 <= it <= (1 << 48) * chance.certain
 
-pub data Row { site: Text, individuals: Count, observed: Int, expected: Expected }
+pub data Row {
+  site: Text,
+  individuals: Count,
+  observed: Int,
+  expected: Expected,
+  deviation: Deviation? = none,  // This is only worked out if it's asked for.
+}
+
 pub data Comparison { size: Count, rows: List<Row> }
 
-pub fn compare(sites: [Site], requested: Request?) -> Comparison {
+pub fn compare(sites: [Site], requested: Request?, with_sd: Bool = false) -> Comparison {
   claim never panics except ["deep recursion"]
   claim if sample_size(sites, requested) fails refusal { fails refusal } else { succeeds }
   claim if succeeds { result.size == sample_size(sites, requested) }
   claim if succeeds { result.rows.size == sites.size }
   claim if succeeds {
-    every at, site in sites { result.rows[at] == row_for(site, result.size) }
+    every at, site in sites { result.rows[at] == row_for(site, result.size, with_sd) }
   }
 
   size = sample_size(sites, requested)
-  Comparison { size, rows: sites.map(site => row_for(site, size)) }
+  Comparison { size, rows: sites.map(site => row_for(site, size, with_sd)) }
 }
 
 pub fn sample_size(sites: [Site], requested: Request?) -> Count {
@@ -73,7 +81,7 @@ pub fn sample_size(sites: [Site], requested: Request?) -> Count {
   fail Refusal.too_large(request, smallest.name, smallest.total)
 }
 
-pub fn row_for(site: Site, size: Count) -> Row {
+pub fn row_for(site: Site, size: Count, with_sd: Bool) -> Row {
   require size <= site.total
   claim result.site == site.name and result.individuals == site.total
   claim result.observed == site.counts.values().count(count => count > 0)
@@ -81,11 +89,13 @@ pub fn row_for(site: Site, size: Count) -> Row {
   claim 0 <= result.expected <= result.observed * chance.certain
   claim if size == site.total { result.expected == result.observed * chance.certain }
 
+  counts = site.counts.values()
   Row {
     site: site.name,
     individuals: site.total,
     observed: site.observed_species(),
-    expected: expected_species(site.counts.values(), size, site.total),
+    expected: expected_species(counts, size, site.total),
+    deviation: if with_sd { spread.deviation(counts, size, site.total) } else { none },
   }
 }
 

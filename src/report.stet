@@ -2,7 +2,7 @@
 // none.
 import unicode
 import ./chance
-import ./curves { Curve }
+import ./curves { Curve, Point }
 import ./rarefaction { Comparison, Refusal, Request, Row }
 import ./records { Problem, Record }
 import ./survey { Site }
@@ -11,7 +11,7 @@ part proofs/figures
 
 type Richness = Decimal(4)
 
-const alignments: List<unicode.Align> = [:left, :right, :right, :right]
+const alignments: List<unicode.Align> = [:left, :right, :right, :right, :right]
 
 pub fn results(comparison: Comparison) -> Text {
   spec title = "Compared at a sample of " + counted(comparison.size)
@@ -24,28 +24,39 @@ pub fn results(comparison: Comparison) -> Text {
 fn lines_for(rows: [Row]) -> List<List<Text>> {
   // Below the headings there's one line for each site, with that site's own figures.
   claim result.size == rows.size + 1
-  claim result[0] == ["Site", "Individuals", "Observed species", "Expected species"]
+  claim result[0][..4] == ["Site", "Individuals", "Observed species", "Expected species"]
+  claim result[0][4..] == if rows.any(has_deviation) { ["Standard deviation"] } else { [] }
   claim every at, row in ranked(rows) { shows(result[at + 1], row) }
 
   var lines: List<List<Text>> = [["Site", "Individuals", "Observed species", "Expected species"]]
-  for row in ranked(rows) {
-    lines.push([
-      row.site,
-      row.individuals.with_commas(),
-      row.observed.with_commas(),
-      rounded(row).text().with_commas(),
-    ])
-  }
-
+  if rows.any(has_deviation) { lines[0].push("Standard deviation") }
+  for row in ranked(rows) { lines.push(cells_for(row)) }
   lines
 }
 
+fn has_deviation(row: Row) -> Bool { row.deviation is not none }
+
+fn cells_for(row: Row) -> List<Text> {
+  claim shows(result, row)
+
+  var cells: List<Text> = [
+    row.site,
+    row.individuals.with_commas(),
+    row.observed.with_commas(),
+    rounded(row).text().with_commas(),
+  ]
+
+  if row.deviation is some(deviation) { cells.push(deviation.text().with_commas()) }
+  cells
+}
+
 spec fn shows(line: [Text], row: Row) -> Bool {
-  line.size == 4
+  line.size == (if has_deviation(row) { 5 } else { 4 })
     and line[0] == row.site
     and line[1] == decimal_with_commas(row.individuals)
     and line[2] == decimal_with_commas(row.observed)
     and line[3] == rounded(row).text().with_commas()
+    and if row.deviation is some(deviation) { line[4] == deviation.text().with_commas() }
 }
 
 // The richest site comes first. Sites that show the same result keep their order, so that digits
@@ -59,14 +70,18 @@ fn ranked(rows: [Row]) -> List<Row> {
 }
 
 pub fn curves_as_csv(drawn: [Curve]) -> Text {
-  var text = "site,size,expected\n"
+  has_sd = drawn.any(curve => curve.points.any(point => has_deviation(point.row)))
+  var text: Text = if has_sd { "site,size,expected,sd\n" } else { "site,size,expected\n" }
   for curve in drawn.sorted_by(curve => -rounded(curve.compared).units) {
-    for point in curve.points {
-      text.add("{csv_cell(point.row.site)},{point.size},{rounded(point.row)}\n")
-    }
+    for point in curve.points { text.add(csv_line(point)) }
   }
 
   text
+}
+
+fn csv_line(point: Point) -> Text {
+  line = "{csv_cell(point.row.site)},{point.size},{rounded(point.row)}"
+  if point.row.deviation is some(deviation) { "{line},{deviation}\n" } else { "{line}\n" }
 }
 
 // The csv library would also quote a name that starts with a byte-order mark.
