@@ -8,7 +8,7 @@
 //     t(k) = C(count, k) * C(size, k) / C(total, k)
 //
 // Each term follows from the one before, and they soon vanish, whatever the counts are.
-part proofs/series, proofs/shortcuts
+part proofs/series, proofs/shortcuts, proofs/partial_sums
 
 pub type Count = Int where it >= 0
 
@@ -18,7 +18,7 @@ pub type Chance = Int where 0 <= it <= certain
 
 // How far a Chance is proved to be above the exact one, at most. It's never below it, or a result
 // that's exactly halfway between two figures could be rounded either way.
-pub const max_error = 4000
+pub const max_error = 170
 
 // A sample that holds m of a species on average misses it with a chance below e^-m, which from here
 // on is too small for a Chance to show. Below this, t(k) < 48^k / k!, so every term fits in an i128

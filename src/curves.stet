@@ -32,7 +32,7 @@ fn end_of(site: Site, requested: Request?, shared_size: Count) -> Count {
 }
 
 fn curve_for(site: Site, step: Count, shared_size: Count, end: Count, with_sd: Bool) -> Curve {
-  require step >= 1, 1 <= shared_size <= end <= site.total
+  require step >= 1, 1 <= shared_size <= end <= site.total, end / step <= max_lines
 
   points = sizes(step, shared_size, end)
     .map(size => Point { size, row: rarefaction.row_for(site, size, with_sd) })

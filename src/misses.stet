@@ -11,18 +11,61 @@
 // species, gives how many of them are missed, for any pool. Its terms cancel each other's digits,
 // so they're kept exact.
 import big { Integer }
-import ./chance { Count, certain }
+import ./chance { Count, certain, draws, sum_top, term_bottom, term_top }
+
+part proofs/means
+
+// How far a shift is from the exact one, at most.
+pub const max_error = 4
+
+// Whether `shift` is the mean number of `others` that a sample misses if it misses `count`
+// individuals, less that mean over all samples.
+pub spec fn is_shift(shift: Int, others: [Count], count: Int, size: Int, total: Int) -> Bool {
+  (all, missing) = (draws(total, size), draws(total - count, size))
+  exact = misses_of(others, size, total - count) * all - misses_of(others, size, total) * missing
+  (shift - max_error) * missing * all <= certain * exact <= (shift + max_error) * missing * all
+}
+
+// How many species are missed, added up over all the draws from a pool.
+pub spec fn misses_of(counts: [Count], size: Int, pool: Int) -> Int {
+  counts.sum(count => draws(pool - count, size))
+}
 
 // For each species, how many more of those before it are missed on average, if it's missed too.
 // That's in units of 10^-18, like a Chance. It's quick as long as a sample could well miss each.
 pub fn shifts(counts: [Count], size: Count, total: Count) -> List<Integer> {
+  proved require counts.is_sorted() and counts.sum() <= total
+  proved require every count in counts { count >= 1 and size <= total - count }
+  claim result.size == counts.size
+  claim every at, count in counts {
+    is_shift(result[at].value(), counts[..at], count, size, total)
+  }
+
   largest = counts.last() else return []
   last_term = terms_needed(largest, size, total - largest, counts.size)
   var numerators = List.filled(last_term + 1, Integer.from_int(0)), found = List<Integer>()
-  for count in counts {
+  for at, count in counts {
+    invariant numerators.size == last_term + 1 and are_sums(numerators, counts[..at], size)
+    invariant found.size == at
+    invariant every i in 0..at {
+      is_shift(found[i].value(), counts[..i], counts[i], size, total)
+    }
+
     // The earlier counts are no larger, and a series ends when k reaches its count.
-    used = numerators[..=min(last_term, count)]
-    found.push(mean_missed(used, total - count).sub(mean_missed(used, total)))
+    last = min(last_term, count)
+    if_missed = mean_missed(numerators, last, total - count)
+    overall = mean_missed(numerators, last, total)
+    proof shift_is_close(
+      if_missed.value(),
+      overall.value(),
+      numerators,
+      last,
+      counts,
+      at,
+      size,
+      total,
+    )
+    found.push(if_missed.sub(overall))
     add_species(edit numerators, count, size)
   }
 
@@ -32,9 +75,15 @@ pub fn shifts(counts: [Count], size: Count, total: Count) -> List<Integer> {
 // The first k at which the series ends, or at which the species' terms can't add up to more than
 // 10^-18. No count is above `largest`, and no pool is below `pool`.
 fn terms_needed(largest: Count, size: Count, pool: Count, species: Size) -> Count {
+  proved require size <= pool
+  claim result <= size and is_enough(result, largest, size, pool, species)
+
   var top = Integer.from_int(certain).mul_int(species), bottom = Integer.from_int(1), k = 0
-  while k < size and top.compare(bottom) > 0 {
-    top = top.mul_int(largest - k).mul_int(size - k)
+  while k < size and top.abs().compare(bottom) > 0 {
+    invariant 0 <= k <= size and bottom.value() == term_bottom(k, pool)
+    invariant top.value() == certain * species * term_top(k, largest, size)
+
+    top = top.mul_int(k - largest).mul_int(size - k)
     bottom = bottom.mul_int(k + 1).mul_int(pool - k)
     k += 1
   }
@@ -44,16 +93,28 @@ fn terms_needed(largest: Count, size: Count, pool: Count, species: Size) -> Coun
 
 // The numerators alternate in sign.
 fn add_species(edit numerators: [Integer], count: Count, size: Count) {
+  claim every k in 0..numerators.size {
+    numerators[k].value() == (old numerators)[k].value() + term_top(k, count, size)
+  }
+
   var numerator = Integer.from_int(1)
   for k in 0..numerators.size {
+    invariant numerator.value() == term_top(k, count, size)
+
     numerators[k] = numerators[k].add(numerator)
     numerator = numerator.mul_int(k - count).mul_int(size - k)
   }
 }
 
-fn mean_missed(numerators: [Integer], pool: Count) -> Integer {
+fn mean_missed(numerators: [Integer], last: Count, pool: Count) -> Integer {
+  proved require last < numerators.size and last <= pool
+  claim is_rounded_series(result.value(), numerators, last, pool)
+
   var top = numerators[0], bottom = Integer.from_int(1)
-  for k in 1..numerators.size {
+  for k in 1..last + 1 {
+    invariant top.value() == series_top(numerators, k - 1, pool)
+    invariant bottom.value() == term_bottom(k - 1, pool) and bottom.value() > 0
+
     top = top.mul_int(k).mul_int(pool - k + 1).add(numerators[k])
     bottom = bottom.mul_int(k).mul_int(pool - k + 1)
   }

@@ -1,13 +1,13 @@
 // The chance that a sample from the pool misses `count` individuals, worked out one draw at a time.
 // It's in units of 10^-24, so that its own rounding doesn't show.
 fn exact_miss(count: Int, size: Int, pool: Int) -> i128 {
-  var misses = Integer.from_int(certain).mul_int(1_000_000), draws = Integer.from_int(1)
+  var misses = Integer.from_int(certain).mul_int(1_000_000), all = Integer.from_int(1)
   for drawn in 0..size {
     misses = misses.mul_int(pool - count - drawn)
-    draws = draws.mul_int(pool - drawn)
+    all = all.mul_int(pool - drawn)
   }
 
-  misses.div_rounded(draws, :floor)?.to_i128() else panic("a chance is at most 1")
+  misses.div_rounded(all, :floor)?.to_i128() else panic("a chance is at most 1")
 }
 
 // Each of the two series is cut short by at most 1, and rounded by less than 1.

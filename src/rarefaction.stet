@@ -88,6 +88,11 @@ pub fn row_for(site: Site, size: Count, with_sd: Bool) -> Row {
   claim is_accurate(result.expected, site.counts.values(), size, site.total)
   claim 0 <= result.expected <= result.observed * chance.certain
   claim if size == site.total { result.expected == result.observed * chance.certain }
+  claim (result.deviation is not none) == with_sd
+  claim if result.deviation is some(deviation) {
+    spread.is_fair(deviation.units, site.counts.values(), size, site.total)
+      and if size == 1 or size == site.total { deviation.units == 0 }
+  }
 
   counts = site.counts.values()
   Row {

@@ -34,7 +34,7 @@ test "the result is the spread over every possible sample" (seen: List<Species>)
   }
 }
 
-fn draws(total: Int, size: Int) -> Integer {
+fn ways_to_draw(total: Int, size: Int) -> Integer {
   var ways = Integer.from_int(1)
   for drawn in 0..size { ways = ways.mul_int(total - drawn) }
   ways
@@ -43,13 +43,15 @@ fn draws(total: Int, size: Int) -> Integer {
 // The formula as it's published, pair by pair, in exact fractions.
 fn matches_formula(counts: [Count], size: Count) -> Bool {
   total = counts.sum()
-  all = draws(total, size)
-  missing = counts.map(count => draws(total - count, size))
+  all = ways_to_draw(total, size)
+  missing = counts.map(count => ways_to_draw(total - count, size))
   var top = Integer.from_int(0)
   for i, a in counts {
     top = top.add(missing[i].mul(all.sub(missing[i])))
     for j, b in counts[..i] {
-      top = top.add(draws(total - a - b, size).mul(all).sub(missing[i].mul(missing[j])).mul_int(2))
+      top = top.add(
+        ways_to_draw(total - a - b, size).mul(all).sub(missing[i].mul(missing[j])).mul_int(2)
+      )
     }
   }
 

@@ -25,21 +25,19 @@ pub proof fn draws_are_counts(total: Int, size: Int) {
 }
 
 // If a sample holds at least `mean` of a species on average, it misses with a chance of at most
-// 2^-mean.
+// (2 / 3)^(2 * mean).
 proof fn miss_is_rare(mean: Int, count: Int, size: Int, total: Int) {
   require mean >= 1, count >= 1, 0 <= size <= total - count, count * size >= mean * total
-  claim draws(total - count, size) * Int(2).power(mean) <= draws(total, size)
+  claim draws(total - count, size) * Int(3).power(2 * mean)
+    <= draws(total, size) * Int(2).power(2 * mean)
 
-  base = mean * total
-  miss_shrinks(mean, base, count, size, total)
-  power_grows_with_base(2 * base, base + count * size, mean)
-  power_of_product(2, base, mean)
+  (n, half) = (2 * mean, mean * total)
+  miss_shrinks(n, 2 * half, count, size, total)
+  power_grows_with_base(3 * half, 2 * half + count * size, n)
+  power_of_product(2, half, n)
+  power_of_product(3, half, n)
   draws_are_counts(total - count, size)
-  mul_monotonic(
-    (2 * base).power(mean),
-    (base + count * size).power(mean),
-    draws(total - count, size),
-  )
+  mul_monotonic((3 * half).power(n), (2 * half + count * size).power(n), draws(total - count, size))
 }
 
 // The chance of a miss is at most (base / (base + count * size))^n.
