@@ -72,11 +72,23 @@ fn ranked(rows: [Row]) -> List<Row> {
 pub fn curves_as_csv(drawn: [Curve]) -> Text {
   has_sd = drawn.any(curve => curve.points.any(point => has_deviation(point.row)))
   var text: Text = if has_sd { "site,size,expected,sd\n" } else { "site,size,expected\n" }
-  for curve in drawn.sorted_by(curve => -rounded(curve.compared).units) {
+  for curve in ranked_curves(drawn) {
     for point in curve.points { text.add(csv_line(point)) }
   }
 
   text
+}
+
+// This is the order of `ranked`, by the sites' rows in the table.
+fn ranked_curves(drawn: [Curve]) -> List<Curve> {
+  claim is_permutation(result, drawn)
+  claim every at in 1..result.size {
+    rounded(result[at - 1].compared) >= rounded(result[at].compared)
+  }
+
+  claim keeps_ties(result, drawn, (a, b) => rounded(a.compared) > rounded(b.compared))
+
+  drawn.sorted_by(curve => -rounded(curve.compared).units)
 }
 
 fn csv_line(point: Point) -> Text {

@@ -18,6 +18,16 @@ pub proof fn figures_are_accurate(sites: [Site], requested: Request?, with_sd: B
   }
 }
 
+// A curve's points are such rows too. Asking for the spread changes no figure, and so no ranking.
+pub proof fn any_row_is_accurate(site: Site, size: chance.Count, with_sd: Bool) {
+  require size <= site.total
+  claim is_fair_figure(rounded(rarefaction.row_for(site, size, with_sd)).units, site, size)
+  claim rarefaction.row_for(site, size, with_sd).expected
+    == rarefaction.row_for(site, size, with_sd: false).expected
+
+  rounding_is_fair(rarefaction.row_for(site, size, with_sd), site, size)
+}
+
 proof fn rounding_is_fair(row: Row, site: Site, size: Int) {
   spec counts = site.counts.values()
   spec most = counts.count(count => count > 0) * chance.certain
