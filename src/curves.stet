@@ -100,10 +100,7 @@ proof fn lines_are_counted(step: Int, shared_size: Int, end: Int, last: Int) {
       + (if last == end and end % step != 0 { 1 } else { 0 })
   decreases last
 
-  if last > 0 {
-    lines_are_counted(step, shared_size, end, last - 1)
-    prove last / step == (last - 1) / step + if last % step == 0 { 1 } else { 0 }
-  }
+  if last > 0 { lines_are_counted(step, shared_size, end, last - 1) }
 }
 
 fn end_of(site: Site, requested: Request?, shared_size: Count) -> Count {

@@ -61,7 +61,6 @@ pub fn deviation(counts: [Count], size: Count, total: Count) -> Deviation {
   claim if size == 1 or size == total { result.units == 0 }
 
   observed = counts.filter(count => count > 0)
-  prove observed.sum() == total
   proof chance.draws_are_counts(total, size)
   proof variance_vanishes(observed, size, total)
 

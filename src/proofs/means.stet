@@ -118,15 +118,11 @@ proof fn shift_is_close(
   claim is_shift(if_missed - overall, counts[..at], counts[at], size, total)
 
   (earlier, count, largest) = (counts[..at], counts[at], counts[counts.size - 1])
-  prove earlier.sum() + count <= total
   prove every other in earlier { other <= count and other <= total - count }
   chance.bottoms_grow_with_total(k, total - largest, total - count)
   chance.bottoms_grow_with_total(k, total - largest, total)
-  mul_monotonic(at, counts.size, term_top(k, largest, size).abs())
   mean_is_close(if_missed, numerators, k, earlier, largest, size, total - count)
   mean_is_close(overall, numerators, k, earlier, largest, size, total)
-  chance.draws_are_counts(total, size)
-  chance.draws_are_counts(total - count, size)
   (all, missing) = (draws(total, size), draws(total - count, size))
   both = certain * misses_of(earlier, size, total - count)
   alone = certain * misses_of(earlier, size, total)

@@ -47,9 +47,7 @@ pub proof fn partial_sum_is_close(k: Int, count: Int, size: Int, total: Int) {
   tail_alternates(k, count - k, size - k, total - k)
   terms_grow_with_count(k, count, max(count, k), size)
   prove gap * bottom == term * all * (bottom - top)
-  if k > count {
-    prove gap * bottom == 0
-  } else {
+  if k <= count {
     mul_monotonic(bottom - top, bottom, term.abs() * all)
     prove gap.abs() * bottom == term.abs() * all * (bottom - top)
   }
@@ -84,10 +82,8 @@ pub proof fn terms_grow_with_count(k: Int, count: Int, larger: Int, size: Int) {
     terms_grow_with_count(k - 1, count, larger, size)
     if k <= count {
       (low, high) = (term_top(k - 1, count, size).abs(), term_top(k - 1, larger, size).abs())
-      prove low * (count - k + 1) <= high * (larger - k + 1)
       mul_monotonic(low * (count - k + 1), high * (larger - k + 1), size - k + 1)
       prove term_top(k, count, size).abs() == low * (count - k + 1) * (size - k + 1)
-      prove term_top(k, larger, size).abs() == high * (larger - k + 1) * (size - k + 1)
     }
   }
 }
@@ -97,9 +93,5 @@ pub proof fn bottoms_grow_with_total(k: Int, total: Int, larger: Int) {
   claim 0 < term_bottom(k, total) <= term_bottom(k, larger)
   decreases k
 
-  if k > 0 {
-    bottoms_grow_with_total(k - 1, total, larger)
-    mul_monotonic(term_bottom(k - 1, total), term_bottom(k - 1, larger), k * (total - k + 1))
-    mul_monotonic(total - k + 1, larger - k + 1, term_bottom(k - 1, larger) * k)
-  }
+  if k > 0 { bottoms_grow_with_total(k - 1, total, larger) }
 }

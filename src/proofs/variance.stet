@@ -30,15 +30,11 @@ proof fn misses_compete(a: Int, b: Int, size: Int, total: Int) {
   decreases size
 
   chance.draws_are_counts(total - a, size)
-  chance.draws_are_counts(total - b, size)
   if size > 0 and a + b < total {
     misses_compete(a, b, size - 1, total - 1)
-    chance.draws_are_counts(total - 1 - a, size - 1)
-    chance.draws_are_counts(total - 1 - b, size - 1)
     both = draws(total - 1 - a - b, size - 1) * draws(total - 1, size - 1)
     apart = draws(total - 1 - a, size - 1) * draws(total - 1 - b, size - 1)
     mul_monotonic(both, apart, (total - a - b) * total)
-    mul_monotonic((total - a - b) * total, (total - a) * (total - b), apart)
   }
 }
 
@@ -47,8 +43,6 @@ proof fn miss_is_share(count: Int, size: Int, total: Int) {
   claim 0 <= draws(total - count, size) <= draws(total, size) and draws(total, size) > 0
   decreases size
 
-  chance.draws_are_counts(total, size)
-  chance.draws_are_counts(total - count, size)
   if size > 0 and count < total { miss_is_share(count, size - 1, total - 1) }
 }
 
@@ -68,10 +62,8 @@ proof fn covariances_are_bounded(count: Int, others: [Count], size: Int, total: 
   if others.last() is some(last) {
     covariances_are_bounded(count, others[..others.size - 1], size, total)
     misses_compete(count, last, size, total)
-    miss_is_share(count, size, total)
     miss_is_share(last, size, total)
     chance.draws_are_counts(total - count - last, size)
-    mul_monotonic(draws(total - last, size), all, missing)
   }
 }
 
@@ -89,11 +81,8 @@ proof fn own_term_is_near(miss: Int, missing: Int, all: Int) {
 
   gap = certain * missing - miss * all
   slope = certain * all - certain * missing - miss * all
-  prove exact - miss * (certain - miss) * all * all == gap * slope
-  prove -certain * all <= slope <= certain * all
   mul_monotonic(slope, certain * all, gap)
   mul_monotonic(-certain * all, slope, gap)
-  mul_monotonic(gap, chance.max_error * all, certain * all)
 }
 
 // The sum of a species' covariances with `others` species, which is exactly sum / all^2.
@@ -111,13 +100,9 @@ proof fn pair_terms_are_near(miss: Int, shift: Int, sum: Int, others: Int, missi
   gap = certain * missing - miss * all
   mul_monotonic((shift - error) * missing * all, certain * sum, miss * all)
   mul_monotonic(certain * sum, (shift + error) * missing * all, miss * all)
-  mul_monotonic(sum, 0, gap)
   mul_monotonic(-others * missing * all, sum, gap)
-  mul_monotonic(gap, chance.max_error * all, others * missing * all)
-  mul_monotonic(miss, certain, missing * all * all)
   prove (miss * shift - (error + chance.max_error * others) * certain) * all * all * missing
     <= certain * certain * sum * missing
-  prove certain * certain * sum * missing <= (miss * shift + error * certain) * all * all * missing
 }
 
 proof fn sum_stays_near(
@@ -144,15 +129,11 @@ proof fn sum_stays_near(
   (count, earlier) = (counts[at], counts[..at])
   (all, missing) = (draws(total, size), draws(total - count, size))
   pairs = earlier.sum(other => covariance(count, other, size, total))
-  prove earlier.sum() + count <= total
   covariances_are_bounded(count, earlier, size, total)
   miss_is_share(count, size, total)
   chance.draws_are_counts(total - count, size)
   own_term_is_near(certain - appearing, missing, all)
   pair_terms_are_near(certain - appearing, shift, pairs, at, missing, all)
-  prove exact_variance(counts[..at + 1], size, total)
-    == exact_variance(earlier, size, total) + missing * (all - missing) + 2 * pairs
-  mul_nonnegative(at, all * all)
 }
 
 proof fn any_species_can_come_last(counts: [Count], at: Int, size: Int, total: Int) {
@@ -165,10 +146,7 @@ proof fn any_species_can_come_last(counts: [Count], at: Int, size: Int, total: I
   (earlier, last) = (counts[..counts.size - 1], counts[counts.size - 1])
   if at < earlier.size {
     any_species_can_come_last(earlier, at, size, total)
-    prove counts.without(at) == earlier.without(at) + [last]
     sum_without(earlier, at, other => covariance(last, other, size, total))
-  } else {
-    prove counts.without(at) == earlier
   }
 }
 
@@ -178,13 +156,10 @@ proof fn order_is_ignored(counts: [Count], shuffled: [Count], size: Int, total: 
   decreases counts.size
 
   if counts.last() is some(last) {
-    prove shuffled.has(last)
     at = shuffled.find_where(count => count == last) else 0
     (earlier, rest) = (counts[..counts.size - 1], shuffled.without(at))
-    prove is_permutation(earlier, rest)
     any_species_can_come_last(shuffled, at, size, total)
     order_is_ignored(earlier, rest, size, total)
-    permutation_sum(earlier, rest, other => covariance(last, other, size, total))
   }
 }
 
@@ -208,12 +183,9 @@ proof fn sure_pairs_add_little(count: Int, others: [Count], size: Count, total: 
       (all, missing) = (draws(total, size), draws(total - last, size))
       misses_compete(count, last, size, total)
       miss_is_share(count, size, total)
-      miss_is_share(last, size, total)
       chance.draws_are_counts(total - count - last, size)
-      prove certain * missing <= chance.max_error * all
       mul_monotonic(draws(total - count, size), all, missing)
       mul_monotonic(certain * missing, chance.max_error * all, all)
-      prove -certain * covariance(count, last, size, total) <= chance.max_error * all * all
     }
   }
 }
@@ -237,7 +209,6 @@ proof fn sure_species_add_little(counts: [Count], size: Count, total: Count) {
     sure_species_add_little(earlier, size, total)
     miss_is_share(last, size, total)
     if is_rare(last, size, total) {
-      prove rare == kept + [last]
       sure_pairs_add_little(last, earlier, size, total)
     } else {
       prove rare == kept
@@ -260,11 +231,6 @@ proof fn errors_add_up(sum: Int, counts: [Count], rare: [Count], size: Int, tota
   require -certain * left_out <= (species * species - rare.size * rare.size) * unit
 
   claim is_near(sum + certain * margin * species, counts, size, total, 0, 400 * species * species)
-
-  bottom = draws(total, size) * draws(total, size)
-  mul_monotonic(rare.size, species, bottom)
-  mul_monotonic(rare.size * rare.size, species * species, bottom)
-  mul_monotonic(species, species * species, bottom)
 }
 
 proof fn variance_vanishes(counts: [Count], size: Int, total: Int) {
@@ -309,9 +275,6 @@ proof fn each_species_adds_under_one(counts: [Count], size: Int, total: Int) {
     earlier = counts[..counts.size - 1]
     each_species_adds_under_one(earlier, size, total)
     covariances_are_bounded(last, earlier, size, total)
-    miss_is_share(last, size, total)
-    (all, missing) = (draws(total, size), draws(total - last, size))
-    prove missing * (all - missing) <= all * all
   }
 }
 
@@ -323,7 +286,6 @@ proof fn variance_fits(squared: Int, counts: [Count], size: Int, total: Int) {
   each_species_adds_under_one(counts, size, total)
   chance.draws_are_counts(total, size)
   prove squared - 400 * counts.size * counts.size * certain <= certain * certain * counts.size
-  prove counts.size * counts.size <= max_species * max_species
 }
 
 proof fn root_is_fair(units: Int, squared: Int, counts: [Count], size: Int, total: Int) {
@@ -338,13 +300,7 @@ proof fn root_is_fair(units: Int, squared: Int, counts: [Count], size: Int, tota
   bottom = draws(total, size) * draws(total, size)
   (low, high) = (2 * units - 1, 2 * units + 1)
   mul_monotonic(squared + 1, high * high * half_step_squared, bottom)
-  mul_nonnegative(units, bottom)
   if units > 0 {
     mul_monotonic(low * low * half_step_squared, squared, bottom)
-  }
-
-  if units > 1 and observed.size <= 5000 {
-    mul_monotonic(observed.size * observed.size, 5000 * 5000, bottom)
-    mul_monotonic(2, units, bottom)
   }
 }
