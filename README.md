@@ -79,9 +79,14 @@ species (Heck, van Belle and Simberloff, 1975).
 
 ## What a figure promises
 
-A figure is the exact formula's result rounded to four places, with a half rounded up. The one
-exception is a result that's below halfway by at most 4 × 10⁻¹⁵ for each species observed, which may be
-rounded up too.
+An expected figure is the exact formula's result rounded to four places, with a half rounded up. The
+one exception is a result that's below halfway by at most 4 × 10⁻¹⁵ for each species observed, which may
+be rounded up too.
+
+A standard deviation is rounded to four places too. For a site of up to 5,000 species it's within 0.0001
+of the exact value, however large the counts. A richer site's is never more than 0.00005 too low. It may
+be too high by 0.00005 plus 2 × 10⁻⁸ for each species observed, which is about 0.02 for a million
+species. At any site it's precisely 0.0000 at size 1 and at the full size.
 
 Sites are ranked by the figures shown, so a gap of 0.0001 doesn't always mean that one is richer.
 
@@ -108,7 +113,9 @@ Some slips leave a good file with another meaning, and get no warning:
 
 A million rows usually take a few seconds. The slowest case is a species that a sample holds just under
 48 of on average, at a huge site. That takes about a tenth of a millisecond, so a million of them would
-take about two minutes.
+take about two minutes. `--sd` takes two to six times as long, and its time grows with the number of
+species, not of pairs. Each line of a curve costs as much as that site's line in the table: with `--sd`,
+about a millisecond for 200 species.
 
 ## What's proved, and what's tested
 
@@ -130,13 +137,28 @@ Proved of the comparison, for any counts:
 - At a site's full size, its figure is precisely its observed species count, and it's never more.
 - Adding up counts and working out results never overflows.
 
+Proved of a standard deviation, for any counts:
+- It's the root of a number that's from 0 to 4 × 10⁻¹⁶ × S² above the formula's variance, for S observed
+  species, rounded with a half going up. Up to 5,000 species, that's within 0.0001 of the formula's.
+- It's 0 at size 1 and at the site's full size, and working it out never overflows.
+- It's given just when it's asked for, and changes no expected figure.
+
+Proved of the curves:
+- Every site has one. Its sizes are just the multiples of the step up to its end, the end, and the size
+  that the table compares at. They rise, none appears twice, and none is above the site's total.
+- The figures at each size are those that the table would give that site at that size.
+- What the comparison refuses is refused in the same way. Otherwise they're refused just when one would
+  have more than 10,000 lines, and the message names the first such site.
+- They're ranked by the table's rule.
+
 Proved of the table and the command:
-- Every site has one line, with its own name, total, observed species and figure. The highest figure
-  comes first, and sites with equal figures keep their order. The title gives the size compared.
-- Once the command line is accepted and the input is read as UTF-8, all of that input is compared, at
-  the size that was asked for. That table is printed once, and nothing else goes to standard output.
-  The exit code is then 0 just when the table was written.
-- If the header, a row or the comparison is refused, no results are printed, and the exit code is 1.
+- Every site has one line, with its own name, total, observed species and figures. The highest expected
+  figure comes first, and sites where it's equal keep their order. The title gives the size compared.
+- Once the command line is accepted and the input is read as UTF-8, all of that input is compared, with
+  the options that were given. The table or the curves are printed once, and nothing else goes to
+  standard output. The exit code is then 0 just when they were written.
+- If the header, a row, the comparison or a curve is refused, no results are printed, and the exit code
+  is 1.
 
 The proofs trust Stet's compiler and what its libraries claim, such as how CSV splits into cells. They
 say nothing about a run that stops inside a library or runs out of memory or stack.
@@ -144,11 +166,13 @@ say nothing about a run that stops inside a library or runs out of memory or sta
 Only tested:
 - Choosing the separator, spotting ditto marks, trimming spaces, and deciding which names match or are
   blank.
-- Turning the command line into a size and a file, and opening that file.
+- Turning the command line into options and a file, and opening that file.
 - Writing a figure as digits, and laying the cells out in columns.
+- Writing the ranked curves as CSV: the header, a line for each size, and the quoting of names.
+- That the variance's formula gives the spread over all samples.
 - The rest of each message, its line number, and that it reaches standard error. That includes which
   other fault is reported, and which site is named if several share the smallest total.
 
 The tests also check the whole command against a model on generated records, and check results against
 exact fractions, against every possible sample from small sites, and against an independent model on a
-million rows.
+million rows and on the standard deviations of sites with up to 20,000 species.
