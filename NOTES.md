@@ -8,8 +8,9 @@ None.
    the counts are.
 2. A site sampled at its full size gets precisely its observed species count, and no site ever gets
    more.
-3. Every site is compared at the same size, which is the smallest site's total unless I ask for less.
-4. If I ask for more than the smallest site holds, I'm refused and told which site that is.
+3. Every site that remains is compared at the same size, which is the smallest of their totals unless
+   I ask for less. A site remains unless its total is below `--min-total`.
+4. If I ask for more than the smallest remaining site holds, I'm refused and told which site that is.
 5. A species that's marked present without a count stops the comparison. It's never guessed at or
    left out.
 6. Every individual in my records counts once, for its own site and species.
@@ -17,9 +18,13 @@ None.
    and no curve goes past its site's total.
 8. A standard deviation is that of the species in all samples of that size, to within 0.0001 for a
    site of up to 5,000 species. It's precisely 0.0000 at size 1 and at the site's full size.
+9. The sites that remain get exactly the table or the curves that they'd get if I had deleted the
+   others' rows by hand.
+10. Whenever I get results, each site in my records is either in them or named as left out, and never
+    both.
 
 ## Other rules
-- A site where nothing was counted stops the comparison, and is named.
+- Without `--min-total`, a site where nothing was counted stops the comparison, and is named.
 - Sites are listed richest first. Those that show the same result keep the order of the records.
 - If several sites share the smallest total, a refusal names the first.
 - A site is shown as it was first spelled.
@@ -34,3 +39,8 @@ None.
 - A size below 1 is a wrong command line.
 - A fault in the records or the size is reported before a curve that's too long.
 - In a curve, a line break in a name means a line feed or a carriage return.
+- A fault in a row, such as a mark of presence, stops the comparison even if its site's other rows add
+  up to less than `--min-total`, since that site's total isn't known.
+- Records with no sites are refused in the same way with or without `--min-total`.
+- The sites that are left out are named before the results are printed. If standard error can't take
+  those lines, no results are printed, and the exit code is 3.
