@@ -34,9 +34,30 @@ The size is the smallest site's total, unless `--size` (or `-n`) asks for less:
     $ out/rarefy --size 25 birds.csv
     rarefy: the records can't support a sample of 25, since the smallest site, "Marsh", has only 20 individuals
 
-With no file, or `-`, it reads standard input. It exits with 1 if the records, the size or the step are
-refused, 2 for a wrong command line or a file that can't be read, and 3 if the results couldn't be
-written.
+With no file, or `-`, it reads standard input. It exits with 1 if the records, the size, the step or the
+minimum total are refused, 2 for a wrong command line or a file that can't be read, and 3 if the results,
+or the names of the sites that were left out, couldn't be written.
+
+## Leaving out small sites
+
+One tiny site makes every site be compared at a tiny size. `--min-total N` leaves out each site that has
+fewer than N individuals, including one where nothing was counted. If birds.csv also had a ditch with
+three birds:
+
+    $ out/rarefy --min-total 10 birds.csv
+    rarefy: left out site "Ditch" (3 individuals)
+    Compared at a sample of 20 individuals
+
+    Site   Individuals  Observed species  Expected species
+    Marsh           20                 4            4.0000
+    Wood            70                 5            3.2134
+
+- The sites that remain get the table or the curves that they'd get if you deleted the others' rows. So
+  the smallest of them sets the default size, and limits `--size`.
+- When there are results, each site that was left out is first named on standard error, in the order of
+  the records.
+- If every site would be left out, there are no results, and the largest is named with its total.
+- Every row is still checked, so a species without a count stops the comparison even at a small site.
 
 ## Standard deviations
 

@@ -1,13 +1,15 @@
-// rarefy [-n SIZE] [--curve STEP] [--sd] [FILE]
+// rarefy [-n SIZE] [--min-total N] [--curve STEP] [--sd] [FILE]
 must only panic explicitly
 
 import cli
 import io
 import system
+import unix { Stderr }
 import ./curves
 import ./rarefaction
 import ./records
 import ./report
+import ./selection
 import ./survey { Site }
 
 // Compares survey sites by the number of species to expect in samples of one size.
@@ -15,12 +17,13 @@ import ./survey { Site }
 data Options {
   file: cli.FileOrDash?,
   size: rarefaction.Request?,  // individuals in each sample (default: the smallest site's total)
+  min_total: rarefaction.Request?,  // leave out every site that has fewer than N individuals
   curve: rarefaction.Request?,  // print each site's curve as CSV, at every multiple of STEP
   sd: Bool,  // add the standard deviation of the species among samples of each size
 }
 
 Options is cli.Cli {
-  file as "FILE", size as "-n --size SIZE", curve as "--curve STEP"
+  file as "FILE", size as "-n --size SIZE", min_total as "--min-total N", curve as "--curve STEP"
 }
 
 fn read_input(file: cli.FileOrDash?) -> List<u8> {
@@ -51,9 +54,19 @@ fn results(sites: [Site], options: Options) -> Text {
   report.curves_as_csv(curves.draw(sites, options.size, step, options.sd))
 }
 
-// Prints the message on standard error, with any control characters escaped, and returns the code.
-fn stop(exit_code: u8, message: Str) -> u8 {
-  io.report(exit_code, "rarefy: {system.unquoted_line(message)}")
+// Any control characters in the message are escaped.
+fn error_line(message: Str) -> LogLine { "rarefy: {system.unquoted_line(message)}" }
+
+// Prints the message on standard error, and returns the code.
+fn stop(exit_code: u8, message: Str) -> u8 { io.report(exit_code, error_line(message)) }
+
+// Returns whether every line was written, which the log wouldn't tell.
+fn name_left_out(sites: [Site]) -> Bool {
+  for site in sites {
+    if Stderr.write("{error_line(report.explain_left_out(site))}\n") is not :done { return false }
+  }
+
+  true
 }
 
 fn main() -> u8 {
@@ -109,8 +122,17 @@ fn main() -> u8 {
     return stop(1, "line {e.line}: {report.explain_problem(e.problem)}")
   }
 
-  output = results(survey.sites.values(), options) catch e {
+  selected = selection.select(survey.sites.values(), options.min_total) catch e {
     return stop(1, report.explain_refusal(e))
+  }
+
+  output = results(selected.remaining, options) catch e {
+    return stop(1, report.explain_refusal(e))
+  }
+
+  // This comes first, so that nobody gets even a part of the results without it.
+  if not name_left_out(selected.left_out) {
+    return stop(3, "the sites that were left out couldn't be named")
   }
 
   io.write_stdout(output) catch e { return stop(3, "the output is incomplete: {e}") }

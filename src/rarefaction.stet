@@ -4,8 +4,8 @@ import ./chance { Count }
 import ./spread { Deviation }
 import ./survey { Site }
 
-// A sample size, or the step between a curve's sizes. It has no upper limit, so that even a request
-// that no site could meet gets its site named.
+// A sample size, the step between a curve's sizes, or the least total that a site may have. It has
+// no upper limit, so that even a request that no site could meet gets its site named.
 pub type Request { pub readonly size: big.Integer }
   claim @size.value() >= 1
 
@@ -25,6 +25,7 @@ pub type Refusal =
   | empty_site(name: Text)
   | too_large(requested: Request, name: Text, total: Count)
   | long_curve(name: Text)
+  | all_left_out(largest: Text, total: Count)
 
 // This is in units of 10^-18 species, like a Chance. No list has room for more than 2^48 species.
 pub type Expected = i128 where 0 <= it <= (1 << 48) * chance.certain

@@ -1,5 +1,5 @@
-// The words that the user sees: the table of results or the curves, and the reasons for giving
-// none.
+// The words that the user sees: the table of results or the curves, the sites that were left out,
+// and the reasons for giving no results.
 import unicode
 import ./chance
 import ./curves { Curve, Point }
@@ -117,6 +117,10 @@ spec fn counted(count: Int) -> [u8] {
   decimal_with_commas(count) + if count == 1 { " individual" } else { " individuals" }
 }
 
+pub fn explain_left_out(site: Site) -> Text {
+  "left out site \"{site.name}\" ({individuals(site.total)})"
+}
+
 pub fn explain_refusal(refusal: Refusal) -> Text {
   claim if refusal is :empty_site(name) | :too_large(_, name, _) | :long_curve(name) {
     result.contains(name)
@@ -133,6 +137,9 @@ pub fn explain_refusal(refusal: Refusal) -> Text {
     :long_curve(name) =>
       "the curve for site \"{name}\" would have more than {curves.max_lines.with_commas()} lines. "
         + "Choose a larger step"
+    :all_left_out(name, total) =>
+      "--min-total leaves out every site, since the largest, \"{name}\", has only "
+        + individuals(total)
   }
 }
 

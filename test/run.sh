@@ -34,6 +34,16 @@ diff expected out
 expect_exit 1 "$PROGRAM" --size 3 in
 expect_text err '"Marsh", has only 2 individuals'
 
+expect_exit 0 "$PROGRAM" --min-total 3 in
+expect_text out 'a sample of 4 individuals'
+expect_text err 'rarefy: left out site "Marsh" (2 individuals)'
+
+# There are no results if a site that's left out can't be named. Nothing else needs standard error.
+expect_exit 3 sh -c '"$PROGRAM" --min-total 3 in 2> /dev/full'
+diff /dev/null out
+expect_exit 0 sh -c '"$PROGRAM" --min-total 2 in 2> /dev/full'
+diff expected out
+
 echo 'Wood,owl,x' >> in
 expect_exit 1 "$PROGRAM" in
 expect_text err 'line 6: "owl" at site "Wood" is marked "x" without a count'
