@@ -689,6 +689,43 @@ test "the curves agree with a model" (
   })
 }
 
+test "a minimum gives what deleting the small sites' rows does, and names those sites" (
+  visits: Visits,
+  requested: SmallSize?,
+  step: SmallSize?,
+  with_sd: Bool,
+) with scenarios {
+  var options: Text = if with_sd { "--sd" } else { "" }
+  if requested is some(size) { options.add(" -n {size}") }
+  if step is some(stride) { options.add(" --curve {stride}") }
+
+  sites = model_sites(visits)
+  totals = sites.map(site => site.counts.sum())
+  most = totals.max() else never
+  largest = sites.first_where(site => site.counts.sum() == most) else never
+
+  with_tool(() => {
+    // These fall on both sides of each site's total.
+    for minimum in totals.filter(total => total > 0) + totals.map(total => total + 1) {
+      run = run_command("--min-total {minimum} {options}", input: as_csv(visits))
+      if minimum > most {
+        expect run == all_left_out(largest.name, most.with_noun("individual"))
+        continue
+      }
+
+      small = sites.filter(site => site.counts.sum() < minimum)
+      kept = visits.filter(visit => small.all(site => site.name.lower_ascii() != visit.place.name))
+      by_hand = run_command(options, input: as_csv(kept))
+      lines = small.map(site => {
+        "rarefy: left out site \"{site.name}\" ({site.counts.sum().with_noun("individual")})\n"
+      })
+
+      stderr = if by_hand.exit_code == 0 { lines.join("") } else { by_hand.stderr }
+      expect run == CommandResult { ..by_hand, stderr }
+    }
+  })
+}
+
 test "one mark of presence stops the comparison, wherever it is" (earlier: Visits, later: Visits)
     with scenarios {
   records = as_csv(earlier) + "x,May,owl,wood\n" + as_csv(later).lines()[1..].join("\n")
