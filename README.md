@@ -149,6 +149,16 @@ names and ditto marks:
 - Every row counts once, for its own site and species, and nothing else is counted. The sites are
   those in the file, in that order and as first spelled.
 
+Proved of leaving sites out, for a minimum of any size:
+- The sites that remain are just those whose total is at least the minimum, in the same order and with
+  their names and counts untouched. Without `--min-total`, they all remain.
+- Each site either remains or is left out, and never both. The table or the curves are worked out from
+  the remaining sites alone, so in what follows, "site" means one of those.
+- Before any results are printed, one message for each site that was left out has been written to
+  standard error, in order. None is written if anything is refused.
+- The minimum is refused just when there are sites and all are below it. The message names the first of
+  the largest, and gives its total.
+
 Proved of the comparison, for any counts:
 - Every site is compared at one size: the one requested, or else the smallest total. The comparison
   is refused just when there are no sites, one is empty, or the request is above a site's total. The
@@ -175,11 +185,12 @@ Proved of the curves:
 Proved of the table and the command:
 - Every site has one line, with its own name, total, observed species and figures. The highest expected
   figure comes first, and sites where it's equal keep their order. The title gives the size compared.
-- Once the command line is accepted and the input is read as UTF-8, all of that input is compared, with
-  the options that were given. The table or the curves are printed once, and nothing else goes to
-  standard output. The exit code is then 0 just when they were written.
-- If the header, a row, the comparison or a curve is refused, no results are printed, and the exit code
-  is 1.
+- Once the command line is accepted and the input is read as UTF-8, all of that input is used, with the
+  options that were given. The table or the curves are printed once, unless standard error fails as the
+  sites that were left out are named, and nothing else goes to standard output. The exit code is then 0
+  just when they were written.
+- If the header, a row, the minimum, the comparison or a curve is refused, no results are printed, and
+  the exit code is 1.
 
 The proofs trust Stet's compiler and what its libraries claim, such as how CSV splits into cells. They
 say nothing about a run that stops inside a library or runs out of memory or stack.
@@ -188,6 +199,9 @@ Only tested:
 - Choosing the separator, spotting ditto marks, trimming spaces, and deciding which names match or are
   blank.
 - Turning the command line into options and a file, and opening that file.
+- That deleting a site's rows from the file leaves the others exactly as they were read before.
+- Turning the message for a site that's left out, which is proved to give its name and total, into one
+  line with control characters escaped.
 - Writing a figure as digits, and laying the cells out in columns.
 - Writing the ranked curves as CSV: the header, a line for each size, and the quoting of names.
 - That the variance's formula gives the spread over all samples.

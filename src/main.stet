@@ -60,10 +60,19 @@ fn error_line(message: Str) -> LogLine { "rarefy: {system.unquoted_line(message)
 // Prints the message on standard error, and returns the code.
 fn stop(exit_code: u8, message: Str) -> u8 { io.report(exit_code, error_line(message)) }
 
+fn left_out_line(site: Site) -> Text { "{error_line(report.explain_left_out(site))}\n" }
+
 // Returns whether every line was written, which the log wouldn't tell.
 fn name_left_out(sites: [Site]) -> Bool {
+  claim if sites.is_empty() { result }
+  claim result == every Stderr.write(_) returned outcome { outcome is :done }
+  claim if result {
+    Stderr.write.calls.size == sites.size
+      and every at, site in sites { Stderr.write.calls[at].args.bytes == left_out_line(site) }
+  }
+
   for site in sites {
-    if Stderr.write("{error_line(report.explain_left_out(site))}\n") is not :done { return false }
+    if Stderr.write(left_out_line(site)) is not :done { return false }
   }
 
   true
@@ -76,6 +85,7 @@ fn main() -> u8 {
   // Each step is taken once, on what the one before gave, and with the options that were given.
   claim cli.read<Options>.calls.size <= 1 and read_input.calls.size <= 1
   claim records.read.calls.size <= 1 and results.calls.size <= 1
+  claim selection.select.calls.size <= 1 and name_left_out.calls.size <= 1
   claim before read_input(file) {
     any cli.read<Options>(_, _, _, _, _) returned options { identical(file, options.file) }
   }
@@ -84,10 +94,25 @@ fn main() -> u8 {
     any read_input(_) returned input { text.bytes == input }
   }
 
-  claim before results(sites, given) {
+  claim before selection.select(sites, min_total) {
     any records.read(_) returned survey { identical(sites, survey.sites.values()) }
+      and any cli.read<Options>(_, _, _, _, _) returned options {
+        identical(min_total, options.min_total)
+      }
+  }
+
+  claim before results(sites, given) {
+    any selection.select(_, _) returned selected { identical(sites, selected.remaining) }
       and any cli.read<Options>(_, _, _, _, _) returned options { identical(given, options) }
   }
+
+  // The sites that were left out are named only if there are results, and before any are printed.
+  claim before name_left_out(sites) {
+    results returned _
+      and any selection.select(_, _) returned selected { identical(sites, selected.left_out) }
+  }
+
+  claim before io.write_stdout(_) { name_left_out returned true }
 
   // What's printed is those results, and nothing else but the help.
   claim before io.write_stdout(output) {
@@ -101,12 +126,18 @@ fn main() -> u8 {
   claim cli.read<Options> called
   claim after cli.read<Options>(_, _, _, _, _) returned _ { read_input called }
   claim after read_input(_) returned input { not is_utf8(input) or records.read called }
-  claim after records.read(_) returned _ { results called }
-  claim after results(_, _) returned _ { io.write_stdout called }
+  claim after records.read(_) returned _ { selection.select called }
+  claim after selection.select(_, _) returned _ { results called }
+  claim after results(_, _) returned _ { name_left_out called }
+  claim after name_left_out(_) returned true { io.write_stdout called }
   claim if cli.read<Options> returned _ { (result == 0) == (io.write_stdout returned _) }
 
   // A refusal is explained.
-  claim if records.read failed _ or results failed _ { result == 1 }
+  claim if records.read failed _ or selection.select failed _ or results failed _ { result == 1 }
+  claim after selection.select(_, _) failed refusal {
+    any stop(_, message) returned _ { message == report.explain_refusal(refusal) }
+  }
+
   claim after results(_, _) failed refusal {
     any stop(_, message) returned _ { message == report.explain_refusal(refusal) }
   }

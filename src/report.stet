@@ -118,12 +118,18 @@ spec fn counted(count: Int) -> [u8] {
 }
 
 pub fn explain_left_out(site: Site) -> Text {
+  claim result == "left out site \"" + site.name + "\" (" + counted(site.total) + ")"
+
   "left out site \"{site.name}\" ({individuals(site.total)})"
 }
 
 pub fn explain_refusal(refusal: Refusal) -> Text {
   claim if refusal is :empty_site(name) | :too_large(_, name, _) | :long_curve(name) {
     result.contains(name)
+  }
+
+  claim if refusal is :all_left_out(name, total) {
+    result.contains(name) and result.ends_with(counted(total))
   }
 
   match refusal {

@@ -6,6 +6,30 @@ import ./survey { Site }
 pub data Selection { remaining: List<Site>, left_out: List<Site> }
 
 pub fn select(take sites: List<Site>, min_total: Request?) -> Selection {
+  spec least = if min_total is some(request) { request.size.value() } else { 0 }
+
+  // The sites that reach the minimum remain, in order and untouched, and the rest are left out.
+  claim if succeeds {
+    identical(result.remaining, (old sites).filter(site => site.total >= least))
+      and identical(result.left_out, (old sites).filter(site => site.total < least))
+  }
+
+  claim if min_total is none {
+    succeeds and identical(result.remaining, old sites) and result.left_out.is_empty()
+  }
+
+  // Whatever the rule, no site goes missing, and none is in both lists.
+  claim if succeeds {
+    is_permutation(result.remaining + result.left_out, old sites)
+  }
+
+  claim fails == (not (old sites).is_empty() and (old sites).all(site => site.total < least))
+  claim succeeds
+    or fails Refusal.all_left_out(name, total)
+      and (old sites).all(site => site.total <= total)
+      and (old sites).first_where(site => site.total == total) is some(first)
+      and first.name == name
+
   minimum = min_total else return Selection { remaining: sites, left_out: [] }
   if sites.max_by(site => site.total) is some(largest) and not has_enough(largest, minimum) {
     fail Refusal.all_left_out(largest.name, largest.total)
@@ -18,5 +42,7 @@ pub fn select(take sites: List<Site>, min_total: Request?) -> Selection {
 
 // A minimum that doesn't fit in an Int is above every total.
 fn has_enough(site: Site, minimum: Request) -> Bool {
+  claim result == (site.total >= minimum.size.value())
+
   minimum.size.to_int() is some(least) and site.total >= least
 }
