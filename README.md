@@ -140,22 +140,29 @@ about a millisecond for 200 species.
 
 ## What's proved, and what's tested
 
-Proved of reading the records, given the file's separator and ways to match names and to spot blank
-names and ditto marks:
-- A file is accepted just when it's valid CSV with no ditto marks, its header names each column once,
-  every other row that isn't empty has the header's width, a site, a species and a count in plain
-  digits, and no site's total is too large. One mark of presence in any row's count is enough to refuse
-  it. If that's the first fault in valid CSV, the explanation names the species and its site.
+Proved of reading the records:
+- A file is accepted just when all of these hold:
+  - It's valid CSV, and no ditto marks are spotted in it.
+  - Its header names `site`, `species` and `count` once each.
+  - Every other row is empty, or has the header's width, a site, a species and a count in plain digits.
+  - No site's total is too large.
+- One mark of presence in any row's count is enough to refuse the file. If that's the first fault in
+  valid CSV, the explanation names the species and its site.
 - Every row counts once, for its own site and species, and nothing else is counted. The sites are
   those in the file, in that order and as first spelled.
+
+Here a row is what CSV takes for one. Lines that fall between two stray quotes are part of a cell, so no
+proof says that they're counted, that a mark of presence in them is refused, or that their site is shown
+or named. Choosing the separator, spotting ditto marks, trimming spaces, and deciding which names match
+or are blank are only tested.
 
 Proved of leaving sites out, for a minimum of any size:
 - The sites that remain are just those whose total is at least the minimum, in the same order and with
   their names and counts untouched. Without `--min-total`, they all remain.
 - Each site either remains or is left out, and never both. The table or the curves are worked out from
   the remaining sites alone, so in what follows, "site" means one of those.
-- Before any results are printed, one message for each site that was left out has been written to
-  standard error, in order. None is written if anything is refused.
+- Before any results are printed, each site that was left out gets one message on standard error, in
+  order, with its name and total. None is written if anything is refused.
 - The minimum is refused just when there are sites and all are below it. The message names the first of
   the largest, and gives its total.
 
@@ -169,44 +176,43 @@ Proved of the comparison, for any counts:
 - Adding up counts and working out results never overflows.
 
 Proved of a standard deviation, for any counts:
-- It's the root of a number that's from 0 to 4 × 10⁻¹⁶ × S² above the formula's variance, for S observed
-  species, rounded with a half going up. Up to 5,000 species, that's within 0.0001 of the formula's.
+- For a site of up to 5,000 species, it's within 0.0001 of the formula's result. At any site it's less
+  than 0.00005 too low, and at most 0.00005 too high, plus 2 × 10⁻⁸ per observed species.
 - It's 0 at size 1 and at the site's full size, and working it out never overflows.
 - It's given just when it's asked for, and changes no expected figure.
 
-Proved of the curves:
-- Every site has one. Its sizes are just the multiples of the step up to its end, the end, and the size
-  that the table compares at. They rise, none appears twice, and none is above the site's total.
+Proved of working out the curves:
+- Every site has a curve. Its sizes are just the multiples of the step up to its end, the end, and the
+  size that the table compares at. They rise, none appears twice, and none is above the site's total.
 - The figures at each size are those that the table would give that site at that size.
-- What the comparison refuses is refused in the same way. Otherwise they're refused just when one would
-  have more than 10,000 lines, and the message names the first such site.
-- They're ranked by the table's rule.
+- Whatever would stop the table stops the curves, with the same message. Otherwise they're refused just
+  when one would have more than 10,000 lines, and the message names the first such site.
+
+Printing the curves is only tested: that they come in the table's order, that each size gets a line with
+the right name and figures, the header, and the quoting of names.
 
 Proved of the table and the command:
-- Every site has one line, with its own name, total, observed species and figures. The highest expected
-  figure comes first, and sites where it's equal keep their order. The title gives the size compared.
+- In the table, every site has one line, with its own name, total, observed species and figures. The
+  highest expected figure comes first, and sites where it's equal keep their order. The title gives the
+  size compared.
 - Once the command line is accepted and the input is read as UTF-8, all of that input is used, with the
-  options that were given. The table or the curves are printed once, unless standard error fails as the
-  sites that were left out are named, and nothing else goes to standard output. The exit code is then 0
-  just when they were written.
+  options that were given. The exit code is then 0 just when the results were written.
+- The results are printed once, and nothing else but the help goes to standard output. They're held
+  back if standard error can't take the names of the sites that were left out.
 - If the header, a row, the minimum, the comparison or a curve is refused, no results are printed, and
   the exit code is 1.
 
 The proofs trust Stet's compiler and what its libraries claim, such as how CSV splits into cells. They
 say nothing about a run that stops inside a library or runs out of memory or stack.
 
-Only tested:
-- Choosing the separator, spotting ditto marks, trimming spaces, and deciding which names match or are
-  blank.
+These are only tested too:
 - Turning the command line into options and a file, and opening that file.
 - That deleting a site's rows from the file leaves the others exactly as they were read before.
-- Turning the message for a site that's left out, which is proved to give its name and total, into one
-  line with control characters escaped.
+- Putting a left-out site's message on one line, with control characters escaped.
 - Writing a figure as digits, and laying the cells out in columns.
-- Writing the ranked curves as CSV: the header, a line for each size, and the quoting of names.
 - That the variance's formula gives the spread over all samples.
-- The rest of each message, its line number, and that it reaches standard error. That includes which
-  other fault is reported, and which site is named if several share the smallest total.
+- The rest of each refusal: its wording, its line number, and that it reaches standard error. So too
+  which of several faults is reported, and which site is named if several share the smallest total.
 
 The tests also check the whole command against a model on generated records, and check results against
 exact fractions, against every possible sample from small sites, and against an independent model on a
