@@ -176,6 +176,25 @@ test "other faults in the records are explained" with scenarios {
   })
 }
 
+test "a control character doesn't make another site or species" with scenarios {
+  rows = "Wood,wren,5\nWood,wren\u{7f},1\nWo\u{2}od,wr\u{0}en,1\nWood,\u{9d}jay,1\nWood,jay,2\n"
+  with_tool(() => {
+    expect run_command("--sd", input: "site,species,count\n{rows}Marsh,coot,4\nMarsh,heron,1\n")
+      == CommandResult {
+        stdout: """
+          Compared at a sample of 5 individuals
+
+          Site   Individuals  Observed species  Expected species  Standard deviation
+          Marsh            5                 2            2.0000              0.0000
+          Wood            10                 2            1.9167              0.2764
+
+          """,
+      }
+
+    expect run_on("Wood,wren,5\nWood,\u{7f},1\n") == refusal("line 3: the species is blank")
+  })
+}
+
 test "a name can't send commands to the terminal" with scenarios {
   with_tool(() => {
     expect run_on("W\u{1b}[2J,wren,4\n").stdout.contains("W\u{fffd}[2J")
