@@ -41,8 +41,13 @@ test "a name that can't be seen is blank" {
   expect problem_in("Wood,\u{200b} \u{200e},1\n") == Invalid { line: 2, problem: :blank(:species) }
 }
 
-// Unicode's Default_Ignorable_Code_Point property, written out so as not to share the code's table.
+// The control characters that aren't spaces, and then Unicode's Default_Ignorable_Code_Point
+// property. They're written out so as not to share the code's tables.
 const invisible_ranges: List<(u32, u32)> = [
+  (0x0, 0x8),
+  (0xe, 0x1f),
+  (0x7f, 0x84),
+  (0x86, 0x9f),
   (0xad, 0xad),
   (0x34f, 0x34f),
   (0x61c, 0x61c),
@@ -61,6 +66,15 @@ const invisible_ranges: List<(u32, u32)> = [
   (0x1d173, 0x1d17a),
   (0xe0000, 0xe0fff),
 ]
+
+fn chars_in(ranges: [(u32, u32)]) -> List<Char> {
+  var chars = List<Char>()
+  for (first, last) in ranges {
+    for code in first..=last { chars.push(Char.of(code) else panic("it's no surrogate")) }
+  }
+
+  chars
+}
 
 data Speck { range: u8, offset: u16, position: u8 }
 
@@ -84,6 +98,20 @@ test "no invisible character changes what a name means, wherever it is" (specks:
   blank = with_specks(" ", specks)
   expect problem_in("{blank},wren,1\n") == Invalid { line: 2, problem: :blank(:site) }
   expect problem_in("Wood,{blank},1\n") == Invalid { line: 2, problem: :blank(:species) }
+}
+
+test "each invisible character is ignored in matching, and kept in the name that's shown" {
+  for char in chars_in(invisible_ranges) {
+    expect summary("site,species,count\nWo{char}od,wren{char},1\nWood,wren,2\n")
+      == ["Wo{char}od: [3]"]
+    expect problem_in("Wood,{char},1\n") == Invalid { line: 2, problem: :blank(:species) }
+  }
+}
+
+test "a control character that's a space still parts two words" {
+  space = each("\t", "\n", "\u{b}", "\u{c}", "\r", "\u{85}")
+  expect summary("site,species,count\nWood,a b,1\nWood,\"a{space}b\",2\nWood,ab,4\n")
+    == ["Wood: [3, 4]"]
 }
 
 test "any other character that isn't a space is part of a name" (char: Char) {
