@@ -118,8 +118,9 @@ Sites are ranked by the figures shown, so a gap of 0.0001 doesn't always mean th
 - A count is a whole number in plain digits, and 0 means absent. A blank, or a mark such as `x` or
   `present`, stops the comparison with an explanation.
 - Rows for the same species and site add up. Names match whatever their case, extra spaces or
-  invisible characters, such as a soft hyphen or a zero-width space. Turkish İ and ı are the exception:
-  they don't match i and I.
+  invisible characters, such as a soft hyphen, a zero-width space or a control character. Turkish İ and ı
+  are the exception: they don't match i and I.
+- A name that has only spaces and invisible characters is blank, and is refused.
 - Ditto marks that are typed as a bare `"` are refused, since CSV would take all that's between two of
   them for one cell.
 - A site may total up to 9,223,372,036,854,775,807 individuals.

@@ -65,7 +65,7 @@ pub data TooMany {}
 pub fn name_key(name: Str) -> Text {
   var visible = ""
   for char in name.chars {
-    if not unicode.is_default_ignorable(char) { visible.push_char(char) }
+    if not is_invisible(char) { visible.push_char(char) }
   }
 
   unicode.name_key(unicode.words(visible).join(" "))
@@ -74,7 +74,13 @@ pub fn name_key(name: Str) -> Text {
 pub fn is_blank(name: Str) -> Bool {
   claim if name.is_empty() { result }
 
-  name.chars.all(char => char.is_space() or unicode.is_default_ignorable(char))
+  name.chars.all(char => char.is_space() or is_invisible(char))
+}
+
+// Some control characters, such as a tab, are spaces, and those still part two words.
+fn is_invisible(char: Char) -> Bool {
+  is_control = char is '\u{0}'..='\u{1f}' | '\u{7f}'..='\u{9f}'
+  if is_control { not char.is_space() } else { unicode.is_default_ignorable(char) }
 }
 
 pub fn Survey.new() -> Survey { Survey {} }
