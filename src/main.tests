@@ -131,6 +131,13 @@ test "a species marked present without a count stops the comparison" with scenar
   })
 }
 
+fn ditto_refusal(line: Int) -> CommandResult {
+  refusal(
+    "line {line}: a quote stands alone in a cell, as a ditto mark does. CSV would take everything "
+      + "up to the next quote for one cell, so write out what it stands for"
+  )
+}
+
 test "a pair of ditto marks can't hide a row" with scenarios {
   rows = each(
     "Wood,wren,10,rain\nWood,jay,2,\"\nWood,owl,x,\"\n",
@@ -139,10 +146,18 @@ test "a pair of ditto marks can't hide a row" with scenarios {
     "Wood,wren,10,\n\",jay,2,\n\",owl,3,\n",
   )
   with_tool(() => {
-    expect run_command("", input: "site,species,count,note\n{rows}") == refusal(
-      "line 3: a quote stands alone in a cell, as a ditto mark does. CSV would take everything up "
-        + "to the next quote for one cell, so write out what it stands for"
-    )
+    expect run_command("", input: "site,species,count,note\n{rows}") == ditto_refusal(line: 3)
+  })
+}
+
+test "nor can a pair with a no-break space, a tab or a zero-width space beside them"
+    with scenarios {
+  (options, records) = each(
+    ("--min-total 5", "site,species,count\nWood,wren,10\nMarsh,\"\u{a0},2\nHeath,\",30\n"),
+    ("", "site,species,count,note\nWood,wren,10,rain\nWood,jay,2,\"\u{200b}\nWood,owl,x,\t\"\n"),
+  )
+  with_tool(() => {
+    expect run_command(options, input: records) == ditto_refusal(line: 3)
   })
 }
 
