@@ -76,13 +76,17 @@ fn chars_in(ranges: [(u32, u32)]) -> List<Char> {
   chars
 }
 
+fn char_at(ranges: [(u32, u32)], range: u8, offset: u16) -> Char {
+  (first, last) = ranges[Int(range) % ranges.size]
+  Char.of(first + offset % (last - first + 1)) else panic("it's no surrogate")
+}
+
 data Speck { range: u8, offset: u16, position: u8 }
 
 fn with_specks(name: Str, specks: [Speck]) -> Text {
   var chars = name.char_list()
   for speck in specks {
-    (first, last) = invisible_ranges[Int(speck.range) % invisible_ranges.size]
-    unseen = Char.of(first + speck.offset % (last - first + 1)) else panic("it's no surrogate")
+    unseen = char_at(invisible_ranges, speck.range, speck.offset)
     chars.insert(Int(speck.position) % (chars.size + 1), unseen)
   }
 
@@ -260,6 +264,30 @@ test "a header is only blamed for a fault that it has" (
   }
 }
 
+// Unicode's White_Space property, but for the line feed and the carriage return.
+const space_ranges: List<(u32, u32)> = [
+  (0x20, 0x20),
+  (0x9, 0x9),
+  (0xb, 0xc),
+  (0x85, 0x85),
+  (0xa0, 0xa0),
+  (0x1680, 0x1680),
+  (0x2000, 0x200a),
+  (0x2028, 0x2029),
+  (0x202f, 0x202f),
+  (0x205f, 0x205f),
+  (0x3000, 0x3000),
+]
+
+const unseen_ranges = space_ranges + invisible_ranges
+
+type Padding = List<(u8, u16)>
+
+fn padding_text(padding: Padding, separator: Separator) -> Text {
+  chars = padding.map(((range, offset)) => "{char_at(unseen_ranges, range, offset)}")
+  chars.filter(char => char != separator.text).join("")
+}
+
 type Place = Int where 0 <= it <= 3
 type Places = List<Place> where it.size <= 3
 type Dittos = List<Places> where 1 <= it.size <= 4
@@ -270,16 +298,18 @@ test "records are read just when they have no ditto mark" (
   separator: Separator,
   first: Place,
   dittos: Dittos,
-  is_padded: Bool,
+  opening: Padding,
+  closing: Padding,
   has_cr: Bool,
 ) {
+  // Padding has to be inside the quotes, or the CSV is malformed anyway.
+  padded = ["\"{padding_text(opening, separator)}", "{padding_text(closing, separator)}\""]
   var rows: List<List<Text>> = [["site", "species", "count", "note"]]
   var marks = 0
   for places in dittos {
     var row: List<Text> = ["Wood", "wren", "1", "rain"]
     for place in Set.of(places) {
-      // A space has to be inside the quotes, or the CSV is malformed anyway.
-      row[place] = if not is_padded { "\"" } else if marks % 2 == 0 { "\" " } else { " \"" }
+      row[place] = padded[marks % 2]
       marks += 1
     }
 
@@ -295,12 +325,25 @@ test "records are read just when they have no ditto mark" (
   }
 }
 
+test "no space or invisible character lets two ditto marks hide a row, on either side of them" {
+  separator = each(Separator.all)
+  for char in chars_in(unseen_ranges) {
+    if "{char}" == separator.text { continue }
+    for (first, second) in [("\"{char}", "\""), ("\"", "{char}\""), ("{char}\"", "\"{char}")] {
+      text = "site#species#count\nMarsh#{first}#2\nHeath#{second}#30\n"
+      expect read(text.replace("#", separator.text)) fails Invalid { line: 2, .. }
+    }
+  }
+}
+
 type Piece = word | space | quote | line_break | mark(Separator)
 
 test "a quoted note may hold anything, unless it has the shape of two ditto marks" (
   separator: Separator,
   pieces: List<Piece>,
+  padding: Padding,
 ) {
+  pad = padding_text(padding, separator)
   middle = pieces
     .map(piece => match piece {
       :word => "rain"
@@ -312,7 +355,7 @@ test "a quoted note may hold anything, unless it has the shape of two ditto mark
     .join("")
 
   for note in ["wet{middle}", "{middle}wet", "\n{middle}\n"] {
-    text = "site#species#count#note\nWood#wren#3#\"{note}\"\nWood#jay#1#\"\"\"\"\n"
+    text = "site#species#count#note\nWood#wren#3#\"{pad}{note}{pad}\"\nWood#jay#1#\"\"\"\"\n"
     expect summary(text.replace("#", separator.text)) == ["Wood: [3, 1]"]
   }
 }
