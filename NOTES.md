@@ -22,6 +22,7 @@ None.
    others' rows by hand.
 10. Whenever I get results, each site in my records is either in them or named as left out, and never
     both.
+11. Two bare ditto marks never hide a row, whatever invisible characters stand beside them.
 
 ## Other rules
 - Without `--min-total`, a site where nothing was counted stops the comparison, and is named.
@@ -35,10 +36,11 @@ None.
   stops the comparison even if another row counts that species at that site.
 - A row with more or fewer cells than the header is refused. Empty rows are skipped.
 - A quoted cell is taken for two ditto marks if it has the separator at one end, and the separator or
-  a line break at the other, as `","` does. Any other quoted cell may run over several lines.
+  a line break at the other, as `","` does. Other spaces and invisible characters at its ends are
+  passed over. Any other quoted cell may run over several lines.
 - A size below 1 is a wrong command line.
 - A fault in the records or the size is reported before a curve that's too long.
-- In a curve, a line break in a name means a line feed or a carriage return.
+- Beside a ditto mark, or in a name in a curve, a line break means a line feed or a carriage return.
 - A fault in a row, such as a mark of presence, stops the comparison even if its site's other rows add
   up to less than `--min-total`, since that site's total isn't known.
 - Records with no sites are refused in the same way with or without `--min-total`.

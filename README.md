@@ -122,7 +122,7 @@ Sites are ranked by the figures shown, so a gap of 0.0001 doesn't always mean th
   are the exception: they don't match i and I.
 - A name that has only spaces and invisible characters is blank, and is refused.
 - Ditto marks that are typed as a bare `"` are refused, since CSV would take all that's between two of
-  them for one cell.
+  them for one cell. Spaces or invisible characters beside them make no difference.
 - A site may total up to 9,223,372,036,854,775,807 individuals.
 
 Some slips leave a good file with another meaning, and get no warning:

@@ -153,11 +153,16 @@ fn Sheet.add_row(edit self, row: [Text], separator: csv.Separator) {
 // Each stood alone, so that cell has a separator at one end, and one or a line break at the other.
 fn has_ditto_marks(row: [Text], separator: csv.Separator) -> Bool {
   row.any(cell => {
-    between = cell.trim_chars(" ").bytes
+    between = unicode.trim_where(cell, char => is_padding(char, separator)).bytes
     first = between.first() else return false
     ends = [first, between[between.size - 1]]
     ends.has(separator) and ends.all(end => end == separator or end is '\r' | '\n')
   })
+}
+
+// Whether a character can stand unseen beside a ditto mark, without ending its cell.
+fn is_padding(char: Char, separator: csv.Separator) -> Bool {
+  survey.is_blank_char(char) and char != Char(separator) and char is not '\r' | '\n'
 }
 
 fn Layout.new(header: [Text]) -> Layout {

@@ -74,8 +74,10 @@ pub fn name_key(name: Str) -> Text {
 pub fn is_blank(name: Str) -> Bool {
   claim if name.is_empty() { result }
 
-  name.chars.all(char => char.is_space() or is_invisible(char))
+  name.chars.all(is_blank_char)
 }
+
+pub fn is_blank_char(char: Char) -> Bool { char.is_space() or is_invisible(char) }
 
 // Some control characters, such as a tab, are spaces, and those still part two words.
 fn is_invisible(char: Char) -> Bool {
