@@ -210,6 +210,33 @@ test "a control character doesn't make another site or species" with scenarios {
   })
 }
 
+test "a curly apostrophe or a typeset hyphen doesn't make another site or species" with scenarios {
+  rows = """
+    St Mary\u{2019}s,Cetti's warbler,5
+    St Mary's,Cetti\u{2019}s warbler,1
+    St Mary's,long-tailed tit,2
+    st mary\u{2018}s,long\u{2013}tailed tit,1
+    St Mary's,long\u{2011}tailed tit,1
+    Wood,Cetti's warbler,1
+    Wood,Cettis warbler,1
+    Wood,long\u{2010}tailed tit,1
+    Wood,long tailed tit,1
+    """
+
+  with_tool(() => {
+    expect run_on(rows) == CommandResult {
+      stdout: """
+        Compared at a sample of 4 individuals
+
+        Site       Individuals  Observed species  Expected species
+        Wood                 4                 4            4.0000
+        St Mary\u{2019}s           10                 2            1.9238
+
+        """,
+    }
+  })
+}
+
 test "a name can't send commands to the terminal" with scenarios {
   with_tool(() => {
     expect run_on("W\u{1b}[2J,wren,4\n").stdout.contains("W\u{fffd}[2J")
