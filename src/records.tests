@@ -125,6 +125,40 @@ test "any other character that isn't a space is part of a name" (char: Char) {
     == ["Wood: [1, 2, 3]"]
 }
 
+// Each list is the spellings of one part of a name, with the plainest first.
+const spellings: List<List<Text>> = [
+  ["a", "A"],
+  ["'", "\u{2018}", "\u{2019}"],
+  ["-", "\u{2010}", "\u{2011}", "\u{2013}"],
+  [" ", "  ", "\u{a0}", "\t "],
+  ["\u{e9}", "e\u{301}", "\u{c9}", "E\u{301}"],
+]
+
+data Part { kind: u8, spelling: u8 }
+data Name { parts: List<Part>, specks: List<Speck> }
+data Sighting { site: Name, species: Name, count: u8 }
+
+fn written(name: Name, is_plain: Bool) -> Text {
+  parts = name.parts.map(part => {
+    choices = spellings[Int(part.kind) % spellings.size]
+    choices[if is_plain { 0 } else { Int(part.spelling) % choices.size }]
+  })
+
+  with_specks("x{parts.join("")}", if is_plain { [] } else { name.specks })
+}
+
+// The figures are worked out from these counts alone.
+fn counts_in(rows: [Text]) -> List<List<Count>> {
+  read("site,species,count\n{rows.join("")}").sites.values().map(site => site.counts.values())
+}
+
+test "respelling a name in any of the ways that match changes no count" (seen: List<Sighting>) {
+  plain = seen.map(row => "{written(row.site, true)},{written(row.species, true)},{row.count}\n")
+  mixed = seen.map(row => "{written(row.site, false)},{written(row.species, false)},{row.count}\n")
+  expect counts_in(plain + mixed) == counts_in(plain + plain)
+  expect counts_in(mixed + plain) == counts_in(plain + plain)
+}
+
 test "a header needs each column once" {
   expect read("site,taxon,count\n") fails Invalid { line: 1, problem: :missing_column(:species) }
   expect read("site,species,count,Count\n") fails Invalid {

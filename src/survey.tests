@@ -49,3 +49,17 @@ test "other differences do make a new name" {
   )
   expect name_key(one) != name_key(other)
 }
+
+test "just these characters match an apostrophe or a hyphen" {
+  (apostrophe, hyphen) = (name_key("a'b"), name_key("a-b"))
+  var apostrophes = "", hyphens = ""
+  for code in 0..0x2_0000 {
+    char = Char.of(u32(code)) else continue
+    key = name_key("a{char}b")
+    if key == apostrophe { apostrophes.push_char(char) }
+    if key == hyphen { hyphens.push_char(char) }
+  }
+
+  expect apostrophes == "'\u{2018}\u{2019}"
+  expect hyphens == "-\u{2010}\u{2011}\u{2013}"
+}
