@@ -23,6 +23,7 @@ None.
 10. Whenever I get results, each site in my records is either in them or named as left out, and never
     both.
 11. Two bare ditto marks never hide a row, whatever invisible characters stand beside them.
+12. Respelling a name in any of the ways that match never changes a figure.
 
 ## Other rules
 - Without `--min-total`, a site where nothing was counted stops the comparison, and is named.

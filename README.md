@@ -120,6 +120,9 @@ Sites are ranked by the figures shown, so a gap of 0.0001 doesn't always mean th
 - Rows for the same species and site add up. Names match whatever their case, extra spaces or
   invisible characters, such as a soft hyphen, a zero-width space or a control character. Turkish İ and ı
   are the exception: they don't match i and I.
+- The curly apostrophes U+2018 and U+2019 match `'`, and the hyphens U+2010 and U+2011 and the en dash
+  U+2013 match `-`. No other punctuation is matched or ignored, so `Cettis` and `long tailed` are other
+  names than `Cetti's` and `long-tailed`.
 - A name that has only spaces and invisible characters is blank, and is refused.
 - Ditto marks that are typed as a bare `"` are refused, since CSV would take all that's between two of
   them for one cell. Spaces or invisible characters beside them make no difference.

@@ -60,15 +60,23 @@ spec fn first_spellings(entries: [Entry]) -> [Text] {
 // The failure for a site whose total doesn't fit in a Count.
 pub data TooMany {}
 
-// Names that differ only in case, spacing, invisible characters or how an accent was typed have the
-// same key. Otherwise a slip of the keyboard, or a pasted name, would add a species.
+// Names that differ only in case, spacing, invisible characters or how an accent, an apostrophe or
+// a hyphen was typed have the same key. Otherwise a slip of the keyboard, or a pasted name, would
+// add a species.
 pub fn name_key(name: Str) -> Text {
   var visible = ""
   for char in name.chars {
-    if not is_invisible(char) { visible.push_char(char) }
+    if not is_invisible(char) { visible.push_char(as_typed(char)) }
   }
 
   unicode.name_key(unicode.words(visible).join(" "))
+}
+
+// Word processors and typeset checklists put these in place of the keyboard's punctuation.
+table as_typed(char: Char) -> Char {
+  '\u{2018}' or '\u{2019}'               => '\''
+  '\u{2010}' or '\u{2011}' or '\u{2013}' => '-'
+  else                                   => char
 }
 
 pub fn is_blank(name: Str) -> Bool {
