@@ -161,6 +161,32 @@ test "nor can a pair with a no-break space, a tab or a zero-width space beside t
   })
 }
 
+test "a species of NA is refused as a missing name, even at a small site" with scenarios {
+  records =
+    "\"site\",\"species\",\"count\"\n\"Wood\",\"wren\",5\n\"Wood\",\"jay\",2\n\"Ditch\",NA,1\n"
+  with_tool(() => {
+    expect run_command("--min-total 5", input: records) == refusal(
+      "line 4: the species is NA, which is taken for a missing name. Enter the species' name"
+    )
+  })
+}
+
+test "NA is a good site or note, and Na is a good species" with scenarios {
+  rows = "NA,Na,3,\"\train, wind,\nthen sun, and fog\t\"\nNA,wren,1,NA\nWood,wren,2,\n"
+  with_tool(() => {
+    expect run_command("", input: "site,species,count,note\n{rows}") == CommandResult {
+      stdout: """
+        Compared at a sample of 2 individuals
+
+        Site  Individuals  Observed species  Expected species
+        NA              4                 2            1.5000
+        Wood            2                 1            1.0000
+
+        """,
+    }
+  })
+}
+
 test "other faults in the records are explained" with scenarios {
   with_tool(() => {
     expect run_on("") == refusal("there are no records to compare")
