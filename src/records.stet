@@ -217,16 +217,15 @@ fn Layout.record(self, row: [Text]) -> Record {
 
 fn add_record(edit found: Survey, record: Record) {
   spec count = value_of_digits(record.count, 10)
-  spec is_named = not survey.is_blank(record.site) and not survey.is_blank(record.species)
   spec total = survey.total_in(old found.entries, survey.name_key(record.site)) + count
-  claim succeeds == (is_named and is_number(record.count) and total <= Int.max_value())
+  claim succeeds == (has_names(record) and is_number(record.count) and total <= Int.max_value())
   claim if succeeds {
     found.entries
       == old found.entries + [Entry { site: record.site, species: record.species, count }]
   }
 
   claim if fails { identical(found, old found) }
-  claim if is_named and is_mark(record.count) { fails Problem.uncounted(record) }
+  claim if has_names(record) and is_mark(record.count) { fails Problem.uncounted(record) }
 
   if survey.is_blank(record.site) { fail Problem.blank(:site) }
   if survey.is_blank(record.species) { fail Problem.blank(:species) }

@@ -33,11 +33,16 @@ spec fn is_filled(row: [Text]) -> Bool {
 // The header is the first row that isn't empty.
 spec fn header_at(rows: [List<Text>]) -> Int? { rows.find_where(row => is_filled(row)) }
 
+spec fn has_names(record: Record) -> Bool {
+  not survey.is_blank(record.site)
+    and not survey.is_blank(record.species)
+    and record.species != "NA"
+}
+
 spec fn is_good_row(header: [Text], row: [Text]) -> Bool {
   record = record_of(header, row)
   row.size == header.size
-    and not survey.is_blank(record.site)
-    and not survey.is_blank(record.species)
+    and has_names(record)
     and is_number(record.count)
     and value_of_digits(record.count, 10) <= Int.max_value()
 }
@@ -103,6 +108,5 @@ spec fn explains_mark(
 spec fn lists_without_count(header: [Text], row: [Text]) -> Bool {
   record = record_of(header, row)
   is_aligned = row.size == header.size or stops_before_count(header, row)
-  is_named = not survey.is_blank(record.site) and not survey.is_blank(record.species)
-  is_aligned and is_named and is_mark(record.count)
+  is_aligned and has_names(record) and is_mark(record.count)
 }
