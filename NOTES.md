@@ -1,7 +1,8 @@
 # Notes
 
 ## Open questions
-None.
+- Should `NA` with an invisible character in it or beside it be refused too? The ticket says "exactly
+  `NA`", and allows only spaces around it, so today that's a species, as `Na` is.
 
 ## Rules that must always hold
 1. A site's result is the sum of its species' hypergeometric chances of turning up, however large

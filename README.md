@@ -124,6 +124,8 @@ Sites are ranked by the figures shown, so a gap of 0.0001 doesn't always mean th
   U+2013 match `-`. No other punctuation is matched or ignored, so `Cettis` and `long tailed` are other
   names than `Cetti's` and `long-tailed`.
 - A name that has only spaces and invisible characters is blank, and is refused.
+- A species that's exactly `NA`, quoted or not, is taken for a missing name, and is refused whatever its
+  count. `Na` is a species, and `NA` is a good name for a site.
 - Ditto marks that are typed as a bare `"` are refused, since CSV would take all that's between two of
   them for one cell. Spaces or invisible characters beside them make no difference.
 - A site may total up to 9,223,372,036,854,775,807 individuals.
@@ -148,10 +150,11 @@ Proved of reading the records:
 - A file is accepted just when all of these hold:
   - It's valid CSV, and no ditto marks are spotted in it.
   - Its header names `site`, `species` and `count` once each.
-  - Every other row is empty, or has the header's width, a site, a species and a count in plain digits.
+  - Every other row is empty, or has the header's width, a site, a species other than `NA` and a count
+    in plain digits.
   - No site's total is too large.
 - One mark of presence in any row's count is enough to refuse the file. If that's the first fault in
-  valid CSV, the explanation names the species and its site.
+  valid CSV, and the row's names are good, the explanation names the species and its site.
 - Every row counts once, for its own site and species, and nothing else is counted. The sites are
   those in the file, in that order and as first spelled.
 

@@ -16,6 +16,7 @@ pub type Problem =
   | repeated_column(Column)
   | wrong_width(cells: Size, expected: Size)
   | blank(Column)
+  | missing_species
   | uncounted(Record)
   | not_whole(Record)
   | too_many(site: Text)
@@ -229,6 +230,7 @@ fn add_record(edit found: Survey, record: Record) {
 
   if survey.is_blank(record.site) { fail Problem.blank(:site) }
   if survey.is_blank(record.species) { fail Problem.blank(:species) }
+  if record.species == "NA" { fail Problem.missing_species }  // R writes this for a missing value.
   parsed = parse_count(record)
   found.add(record.site, record.species, parsed) catch _ { fail Problem.too_many(record.site) }
 }

@@ -194,6 +194,18 @@ test "a count in another row doesn't excuse a mark" {
     == Invalid { line: 3, problem: :uncounted(wren("x")) }
 }
 
+test "a species of NA is a missing name, whatever its spaces, its quotes and its count" {
+  species = each("NA", " NA\t", "\u{a0}NA", "\"NA\"", "\" NA\n\"")
+  count = each(",1", ",0", ",x", ",NA", ",2.5", ",", "")
+  expect problem_in("Wood,na,5\nWood,{species}{count}\n")
+    == Invalid { line: 3, problem: :missing_species }
+}
+
+test "a species that's only like NA is a name" {
+  species = each("Na", "nA", "na", "N A", "N/A", "NA 1", "NaN", "NA\u{200b}")
+  expect summary("site,species,count\nWood,wren,5\nWood,{species},1\n") == ["Wood: [5, 1]"]
+}
+
 test "a count is a whole number" {
   count = each("-3", "2.5", "10+", ">5", "1e5", "1 200")
   expect problem_in("Wood,wren,{count}\n") == Invalid { line: 2, problem: :not_whole(wren(count)) }

@@ -167,6 +167,8 @@ pub fn explain_problem(problem: Problem) -> Text {
     :wrong_width(cells, expected) =>
       "the row has {cells.with_noun("cell", "cells")}, but the header has {expected}"
     :blank(column) => "the {column.name} is blank"
+    :missing_species =>
+      "the species is NA, which is taken for a missing name. Enter the species' name"
     :uncounted(record) => explain_uncounted(record)
     :not_whole(record) =>
       "the count of {subject(record)} is \"{record.count}\". It has to be a whole number, written "
