@@ -1,6 +1,7 @@
 // Compares sites by the number of species to expect in samples of one size.
 import big
 import ./chance { Count }
+import ./miss_table
 import ./spread { Deviation }
 import ./survey { Site }
 
@@ -121,11 +122,12 @@ fn expected_species(counts: [Count], size: Count, total: Count) -> i128 {
   claim 0 <= result <= counts.count(count => count > 0) * chance.certain
   claim if size == total { result == counts.count(count => count > 0) * chance.certain }
 
+  misses = miss_table.up_to(counts.max() else 0, size, total, species: counts.size)
   var expected: i128 = 0
   for at, count in counts {
     invariant 0 <= expected <= counts[..at].count(each => each > 0) * chance.certain
 
-    expected += chance.of_appearing(count, size, total)
+    expected += misses?.of_appearing(count) else chance.of_appearing(count, size, total)
   }
 
   expected
