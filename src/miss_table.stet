@@ -3,12 +3,16 @@
 // Each follows from the one before in a single step, where the series in chance.stet takes up to
 // 170 for each species. So one table serves all of a site's species, unless a sample can miss
 // counts so large that it would take longer to reach them.
+import big { Integer }
 import ./chance { Chance, Count, certain, draws }
 
 // A table is this much finer than a Chance, since a variance adds up an error for each pair.
 pub const fineness = 1 << 32
 pub const unit: i128 = i128(certain) * fineness
 pub type Miss = i128 where 0 <= it <= unit
+
+// No Map has room for more species.
+pub const max_species = 1 << 32
 
 // Beyond either of these, the series are quicker.
 const max_steps = 1 << 14
@@ -85,4 +89,33 @@ pub fn MissTable.of_appearing(self, count: Count) -> Chance {
   claim if count > 0 and @size == @total { result == certain }
 
   certain - Int(@miss(count) / fineness)
+}
+
+// How many species a sample misses, on average.
+pub fn MissTable.mean_missed(self, counts: [Count]) -> i128 {
+  proved require counts.size <= max_species
+
+  counts.sum(count => @miss(count))
+}
+
+// The species that share a count.
+data Group { count: Count, species: Size }
+
+// How many ordered pairs of species a sample misses, on average. The species that share a count are
+// taken together, and a rich site has few different counts.
+pub fn MissTable.mean_pairs_missed(self, counts: [Count]) -> Integer {
+  proved require counts.is_sorted() and counts.size <= max_species
+
+  var pairs = Integer.from_int(0), earlier = List<Group>(), start = 0
+  while start < counts.size and counts[start] < @entries.size {
+    count = counts[start]
+    species = counts[start..].partition_point(other => other == count)
+    with_earlier = earlier.sum(group => @miss(count + group.count) * group.species)
+    with_alike = @miss(2 * count) * (species - 1)
+    pairs = pairs.add(Integer.from_i128(2 * with_earlier + with_alike).mul_int(species))
+    earlier.push(Group { count, species })
+    start += species
+  }
+
+  pairs
 }

@@ -2,6 +2,7 @@
 // and Simberloff, 1975).
 import big { Integer }
 import ./chance { Count, certain, draws }
+import ./miss_table { MissTable, fineness, max_species }
 import ./misses
 
 part proofs/variance
@@ -14,9 +15,6 @@ const half_step_squared: i128 = 2_500_000_000 * i128(certain)
 // The most that rounding can take off a variance for each species, in units of 10^-18. It's added
 // back, so that a standard deviation that's exactly halfway between two figures is rounded up.
 const margin = 180
-
-// No Map has room for more species.
-const max_species = 1 << 32
 
 // The exact variance, times the square of the number of draws. A species with the count a adds
 // q(a)(1 - q(a)), and twice q(a + b) - q(a)q(b) for each b before it.
@@ -75,6 +73,32 @@ pub fn deviation(counts: [Count], size: Count, total: Count) -> Deviation {
 }
 
 fn variance(counts: [Count], size: Count, total: Count) -> Integer {
+  proved require size <= total and counts.sum() <= total and counts.size <= max_species
+  proved require every count in counts { 1 <= count <= total }
+  claim is_near(result.value(), counts, size, total, 0, 400 * counts.size * counts.size)
+
+  // A table has to reach the individuals of any two species together.
+  largest = counts.max() else 0
+  reach = largest + min(largest, total - largest)
+  if miss_table.up_to(reach, size, total, species: counts.size) is some(chances) {
+    table_variance(counts.sorted(), chances)
+  } else {
+    series_variance(counts, size, total)
+  }
+}
+
+// This is the mean square of how many species are missed, less the square of their mean.
+fn table_variance(counts: [Count], chances: MissTable) -> Integer {
+  mean = Integer.from_i128(chances.mean_missed(counts))
+
+  // What rounding can take off is added back, for the same reason as `margin`.
+  lost = Integer.from_int(counts.size).mul_int(counts.size).mul_int(miss_table.max_error)
+  mean_square = chances.mean_pairs_missed(counts).add(mean).add(lost)
+  fine = mean_square.mul(Integer.from_i128(miss_table.unit)).sub(mean.mul(mean))
+  fine.div_rounded(Integer.from_i128(i128(fineness) * fineness), :ceiling) else never
+}
+
+fn series_variance(counts: [Count], size: Count, total: Count) -> Integer {
   proved require size <= total and counts.sum() <= total and counts.size <= max_species
   proved require every count in counts { 1 <= count <= total }
   claim is_near(result.value(), counts, size, total, 0, 400 * counts.size * counts.size)

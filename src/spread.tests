@@ -55,7 +55,10 @@ fn matches_formula(counts: [Count], size: Count) -> Bool {
     }
   }
 
+  // Most small counts go by a table, so the series is tried on them too.
+  by_series = rounded_root(series_variance(counts.filter(count => count > 0), size, total))
   is_root(deviation(counts, size, total), top, all.mul(all))
+    and is_root(by_series, top, all.mul(all))
 }
 
 type Large = Int where 0 <= it <= 1 << 59
@@ -66,9 +69,24 @@ test "any counts match the formula" (drawn: List<(Large, u8)>, size: Few) {
   if counts.sum() > 0 { expect matches_formula(counts, min(size, counts.sum())) }
 }
 
+type Small = Int where 0 <= it <= 8
+
+test "so do small counts, which many species share" (drawn: List<Small>, size: Few) {
+  counts: List<Count> = drawn.first_items(20).map(count => count)
+  if counts.sum() > 0 { expect matches_formula(counts, min(size, counts.sum())) }
+}
+
 test "so does a site at every size, as its species become sure to turn up" {
   counts: List<Count> = [120, 0, 45, 1, 30, 1, 2, 9, 9]
   for size in 1..=counts.sum() { expect matches_formula(counts, size) }
+}
+
+test "a table and the series agree on a rich site, far beyond the digits that are shown" {
+  counts: List<Count> = List.filled_by(300, at => 900 / (at + 1))
+  (size, total) = (each(2, 100, 2000, 5000), counts.sum())
+  chances = miss_table.up_to(1800, size, total, counts.size) else panic("it's short enough")
+  gap = series_variance(counts, size, total).sub(table_variance(counts.sorted(), chances))
+  expect gap.abs().compare(Integer.from_int(certain).mul_int(400 * 300 * 300)) <= 0
 }
 
 test "a result that's exactly halfway is rounded up" {
