@@ -14,9 +14,10 @@ pub type Miss = i128 where 0 <= it <= unit
 // No Map has room for more species.
 pub const max_species = 1 << 32
 
-// Beyond either of these, the series are quicker.
+// Beyond any of these, the series are quicker.
 const max_steps = 1 << 14
 const max_steps_per_species = 16
+const max_pairs_per_species = 512
 
 // How far a Miss is below the exact one, at most. Each step rounds down by less than 1.
 pub const max_error = max_steps
@@ -99,7 +100,16 @@ pub fn MissTable.mean_missed(self, counts: [Count]) -> i128 {
 }
 
 // The species that share a count.
-data Group { count: Count, species: Size }
+data Group { count: Count, species: Species }
+type Species = Int where 0 <= it <= max_species
+
+// The time that `mean_pairs_missed` takes grows with the square of how many counts are different.
+pub fn MissTable.is_quick_for_pairs(self, counts: [Count]) -> Bool {
+  proved require counts.is_sorted()
+
+  groups = counts.chunks_by(count => count).count(alike => alike[0] < @entries.size)
+  i128(groups) * groups / 2 <= i128(max_pairs_per_species) * counts.size
+}
 
 // How many ordered pairs of species a sample misses, on average. The species that share a count are
 // taken together, and a rich site has few different counts.

@@ -48,3 +48,12 @@ test "there's no table that would take longer than the series" {
   expect up_to(max_steps + 1, 1, 1_000_000, species: 1_000_000) is none
   expect up_to(Int.max_value(), 0, Int.max_value(), species: 5) is none
 }
+
+test "pairs are quick unless very many of the counts that a sample can miss are different" {
+  misses = table_for(10_000, 10, 20_000_000)
+  expect misses.is_quick_for_pairs(List.filled_by(1000, at => at + 1))
+  expect not misses.is_quick_for_pairs(List.filled_by(5000, at => at + 1))
+  expect misses.is_quick_for_pairs(List.filled_by(5000, at => at / 10 + 1))
+  expect table_for(10_000, 2_000_000, 20_000_000)
+    .is_quick_for_pairs(List.filled_by(5000, at => at + 1))
+}

@@ -81,10 +81,11 @@ fn variance(counts: [Count], size: Count, total: Count) -> Integer {
   largest = counts.max() else 0
   reach = largest + min(largest, total - largest)
   if miss_table.up_to(reach, size, total, species: counts.size) is some(chances) {
-    table_variance(counts.sorted(), chances)
-  } else {
-    series_variance(counts, size, total)
+    sorted = counts.sorted()
+    if chances.is_quick_for_pairs(sorted) { return table_variance(sorted, chances) }
   }
+
+  series_variance(counts, size, total)
 }
 
 // This is the mean square of how many species are missed, less the square of their mean.
