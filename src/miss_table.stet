@@ -5,6 +5,9 @@
 // counts so large that it would take longer to reach them.
 import big { Integer }
 import ./chance { Chance, Count, certain, draws }
+import ./misses { misses_of }
+
+part proofs/table_errors
 
 // A table is this much finer than a Chance, since a variance adds up an error for each pair.
 pub const fineness = 1 << 32
@@ -63,7 +66,22 @@ pub fn up_to(reach: Count, size: Count, total: Count, species: Size) -> MissTabl
   if steps > min(max_steps, max_steps_per_species * species) { return none }
 
   var entries: List<Miss> = [unit]
-  for count in 0..steps { entries.push(one_more(entries[count], size, total - count)) }
+  proof chance.draws_are_counts(total, size)
+  for count in 0..steps {
+    invariant entries.size == count + 1 and entries[0] == unit
+    invariant every at in 0..=count { is_close(entries[at], at, size, total, at) }
+
+    next = one_more(entries[count], size, total - count)
+    proof step_stays_close(entries[count], next, count, size, total)
+    entries.push(next)
+  }
+
+  prove every count in 0..=reach {
+    is_close(entry(entries, count), count, size, total, max_error)
+  } by {
+    if count > steps { sure_miss_is_close(count, size, total) }
+  }
+
   MissTable { reach, size, total, entries }
 }
 
@@ -92,11 +110,39 @@ pub fn MissTable.of_appearing(self, count: Count) -> Chance {
   certain - Int(@miss(count) / fineness)
 }
 
+// Whether `mean` is `added_up` divided among all the draws, or less by up to `max_error` for each
+// of its terms.
+pub spec fn MissTable.is_mean(self, mean: Int, added_up: Int, terms: Int) -> Bool {
+  all = draws(@total, @size)
+  mean * all <= unit * added_up <= (mean + max_error * terms) * all
+}
+
+// Whether the table reaches the individuals of any two of these species together.
+pub spec fn MissTable.covers_pairs(self, counts: [Count]) -> Bool {
+  counts.sum() <= @total and every count in counts { min(2 * count, @total) <= @reach }
+}
+
+// How many ordered pairs of species are missed, added up over all the draws.
+pub spec fn pairs_missed(counts: [Count], size: Int, total: Int) -> Int {
+  last = counts.last() else return 0
+  earlier = counts[..counts.size - 1]
+  pairs_missed(earlier, size, total) + 2 * misses_of(earlier, size, total - last)
+}
+
 // How many species a sample misses, on average.
 pub fn MissTable.mean_missed(self, counts: [Count]) -> i128 {
-  proved require counts.size <= max_species
+  proved require counts.size <= max_species and every count in counts { count <= @reach }
+  claim result >= 0 and @is_mean(result, misses_of(counts, @size, @total), counts.size)
 
-  counts.sum(count => @miss(count))
+  proof entry_sum_is_close(self, counts, 0)
+  var mean: i128 = 0
+  for at, count in counts {
+    invariant mean == entry_sum(@entries, counts[..at], 0) and 0 <= mean <= unit * at
+
+    mean += @miss(count)
+  }
+
+  mean
 }
 
 // The species that share a count.
@@ -114,18 +160,55 @@ pub fn MissTable.is_quick_for_pairs(self, counts: [Count]) -> Bool {
 // How many ordered pairs of species a sample misses, on average. The species that share a count are
 // taken together, and a rich site has few different counts.
 pub fn MissTable.mean_pairs_missed(self, counts: [Count]) -> Integer {
-  proved require counts.is_sorted() and counts.size <= max_species
+  proved require counts.is_sorted() and counts.size <= max_species and @covers_pairs(counts)
+  claim @is_mean(
+    result.value(),
+    pairs_missed(counts, @size, @total),
+    counts.size * (counts.size - 1),
+  )
+  claim never panics
+  claim terminates
 
   var pairs = Integer.from_int(0), earlier = List<Group>(), start = 0
   while start < counts.size and counts[start] < @entries.size {
+    invariant 0 <= start <= counts.size and pairs.value() == pair_sum(@entries, counts[..start])
+    invariant earlier.sum(group => group.species) == start
+    invariant every group in earlier { group.count < @entries.size }
+    invariant every added: Int {
+      group_sum(@entries, earlier, added) == entry_sum(@entries, counts[..start], added)
+    }
+
+    decreases counts.size - start
+
     count = counts[start]
     species = counts[start..].partition_point(other => other == count)
-    with_earlier = earlier.sum(group => @miss(count + group.count) * group.species)
+    proof group_adds_up(@entries, counts, start, start + species, count)
+    with_earlier = @mean_missed_with(count, earlier)
+    prove with_earlier == entry_sum(@entries, counts[..start], count)
     with_alike = @miss(2 * count) * (species - 1)
     pairs = pairs.add(Integer.from_i128(2 * with_earlier + with_alike).mul_int(species))
     earlier.push(Group { count, species })
     start += species
   }
 
+  proof sure_pairs_add_nothing(@entries, counts, start)
+  proof pair_sum_is_close(self, counts)
   pairs
+}
+
+// How many of the groups' species a sample misses along with `count` other individuals, on average.
+fn MissTable.mean_missed_with(self, count: Count, groups: [Group]) -> i128 {
+  proved require count <= max_steps and every group in groups { group.count <= max_steps }
+  proved require groups.sum(group => group.species) <= max_species
+  claim result == group_sum(@entries, groups, count) and 0 <= result <= unit * max_species
+
+  var mean: i128 = 0
+  for at, group in groups {
+    invariant mean == group_sum(@entries, groups[..at], count)
+    invariant 0 <= mean <= unit * groups[..at].sum(each => each.species)
+
+    mean += @miss(count + group.count) * group.species
+  }
+
+  mean
 }

@@ -50,6 +50,10 @@ pub fn compare(sites: [Site], requested: Request?, with_sd: Bool = false) -> Com
     every at, site in sites { result.rows[at] == row_for(site, result.size, with_sd) }
   }
 
+  claim if succeeds {
+    every at, site in sites { is_accurate_row(result.rows[at], site, result.size) }
+  }
+
   size = sample_size(sites, requested)
   Comparison { size, rows: sites.map(site => row_for(site, size, with_sd)) }
 }
@@ -104,6 +108,15 @@ pub fn row_for(site: Site, size: Count, with_sd: Bool) -> Row {
     expected: expected_species(counts, size, site.total),
     deviation: if with_sd { spread.deviation(counts, size, site.total) } else { none },
   }
+}
+
+// What `row_for` promises of the expected species.
+pub spec fn is_accurate_row(row: Row, site: Site, size: Int) -> Bool {
+  counts = site.counts.values()
+  most = counts.count(count => count > 0) * chance.certain
+  is_accurate(row.expected, counts, size, site.total)
+    and 0 <= row.expected <= most
+    and (size != site.total or row.expected == most)
 }
 
 // Whether `expected` is the sum of the species' exact chances, or up to `max_error` more for each

@@ -5,7 +5,7 @@ import ./chance { Count, certain, draws }
 import ./miss_table { MissTable, fineness, max_species }
 import ./misses
 
-part proofs/variance
+part proofs/variance, proofs/moments
 
 pub type Deviation = Decimal(4)
 
@@ -82,6 +82,7 @@ fn variance(counts: [Count], size: Count, total: Count) -> Integer {
   reach = largest + min(largest, total - largest)
   if miss_table.up_to(reach, size, total, species: counts.size) is some(chances) {
     sorted = counts.sorted()
+    proof order_is_ignored(counts, sorted, size, total)
     if chances.is_quick_for_pairs(sorted) { return table_variance(sorted, chances) }
   }
 
@@ -90,13 +91,25 @@ fn variance(counts: [Count], size: Count, total: Count) -> Integer {
 
 // This is the mean square of how many species are missed, less the square of their mean.
 fn table_variance(counts: [Count], chances: MissTable) -> Integer {
+  proved require counts.is_sorted() and counts.size <= max_species and chances.covers_pairs(counts)
+  claim is_near(
+    result.value(),
+    counts,
+    chances.size,
+    chances.total,
+    0,
+    400 * counts.size * counts.size,
+  )
+
   mean = Integer.from_i128(chances.mean_missed(counts))
+  pairs = chances.mean_pairs_missed(counts)
 
   // What rounding can take off is added back, for the same reason as `margin`.
   lost = Integer.from_int(counts.size).mul_int(counts.size).mul_int(miss_table.max_error)
-  mean_square = chances.mean_pairs_missed(counts).add(mean).add(lost)
-  fine = mean_square.mul(Integer.from_i128(miss_table.unit)).sub(mean.mul(mean))
-  fine.div_rounded(Integer.from_i128(i128(fineness) * fineness), :ceiling) else never
+  fine = pairs.add(mean).add(lost).mul(Integer.from_i128(miss_table.unit)).sub(mean.mul(mean))
+  squared = fine.div_rounded(Integer.from_i128(i128(fineness) * fineness), :ceiling) else never
+  proof moments_are_near(squared.value(), mean.value(), pairs.value(), counts, chances)
+  squared
 }
 
 fn series_variance(counts: [Count], size: Count, total: Count) -> Integer {

@@ -29,12 +29,7 @@ pub proof fn any_row_is_accurate(site: Site, size: chance.Count, with_sd: Bool) 
 }
 
 proof fn rounding_is_fair(row: Row, site: Site, size: Int) {
-  spec counts = site.counts.values()
-  spec most = counts.count(count => count > 0) * chance.certain
-
-  require 0 <= size <= site.total, rarefaction.is_accurate(row.expected, counts, size, site.total)
-  require 0 <= row.expected <= most, size != site.total or row.expected == most
-
+  require 0 <= size <= site.total, rarefaction.is_accurate_row(row, site, size)
   claim is_fair_figure(rounded(row).units, site, size)
 
   chance.draws_are_counts(site.total, size)

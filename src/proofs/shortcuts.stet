@@ -26,7 +26,7 @@ pub proof fn draws_are_counts(total: Int, size: Int) {
 
 // If a sample holds at least `mean` of a species on average, it misses with a chance of at most
 // (2 / 3)^(2 * mean).
-proof fn miss_is_rare(mean: Int, count: Int, size: Int, total: Int) {
+pub proof fn miss_is_rare(mean: Int, count: Int, size: Int, total: Int) {
   require mean >= 1, count >= 1, 0 <= size <= total - count, count * size >= mean * total
   claim draws(total - count, size) * Int(3).power(2 * mean)
     <= draws(total, size) * Int(2).power(2 * mean)
