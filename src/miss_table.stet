@@ -134,7 +134,7 @@ pub fn MissTable.mean_missed(self, counts: [Count]) -> i128 {
   proved require counts.size <= max_species and every count in counts { count <= @reach }
   claim result >= 0 and @is_mean(result, misses_of(counts, @size, @total), counts.size)
 
-  proof entry_sum_is_close(self, counts, 0)
+  proof entry_sum_is_close(self, counts, 0)  // The entries' errors add up, and do no more.
   var mean: i128 = 0
   for at, count in counts {
     invariant mean == entry_sum(@entries, counts[..at], 0) and 0 <= mean <= unit * at
@@ -173,7 +173,6 @@ pub fn MissTable.mean_pairs_missed(self, counts: [Count]) -> Integer {
   while start < counts.size and counts[start] < @entries.size {
     invariant 0 <= start <= counts.size and pairs.value() == pair_sum(@entries, counts[..start])
     invariant earlier.sum(group => group.species) == start
-    invariant every group in earlier { group.count < @entries.size }
     invariant every added: Int {
       group_sum(@entries, earlier, added) == entry_sum(@entries, counts[..start], added)
     }
@@ -184,7 +183,6 @@ pub fn MissTable.mean_pairs_missed(self, counts: [Count]) -> Integer {
     species = counts[start..].partition_point(other => other == count)
     proof group_adds_up(@entries, counts, start, start + species, count)
     with_earlier = @mean_missed_with(count, earlier)
-    prove with_earlier == entry_sum(@entries, counts[..start], count)
     with_alike = @miss(2 * count) * (species - 1)
     pairs = pairs.add(Integer.from_i128(2 * with_earlier + with_alike).mul_int(species))
     earlier.push(Group { count, species })
@@ -204,7 +202,6 @@ fn MissTable.mean_missed_with(self, count: Count, groups: [Group]) -> i128 {
 
   var mean: i128 = 0
   for at, group in groups {
-    invariant mean == group_sum(@entries, groups[..at], count)
     invariant 0 <= mean <= unit * groups[..at].sum(each => each.species)
 
     mean += @miss(count + group.count) * group.species

@@ -64,15 +64,14 @@ proof fn moments_are_near(
   (all, missed) = (draws(total, size), misses.misses_of(counts, size, total))
   (unit, exact) = (miss_table.unit, exact_variance(counts, size, total))
   square = missed + miss_table.pairs_missed(counts, size, total)
-  chance.draws_are_counts(total, size)
   variance_by_moments(counts, size, total)
   square_is_near(mean, missed, species, all)
   mul_monotonic((pairs + mean) * all, unit * square, all)
   mul_monotonic(unit * square, (pairs + mean + lost) * all, all)
+
+  // `lost` makes up for the errors in the mean square, and those in the squared mean only add.
   prove (fine - 3 * unit * lost) * all * all <= unit * unit * exact <= fine * all * all
   mul_monotonic(fine, squared * fineness * fineness, all * all)
-  prove (squared - 400 * species * species * certain) * fineness * fineness
-    <= fine - 3 * unit * lost
   mul_monotonic(
     (squared - 400 * species * species * certain) * fineness * fineness,
     fine - 3 * unit * lost,

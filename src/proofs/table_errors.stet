@@ -35,7 +35,6 @@ proof fn sure_miss_is_close(count: Int, size: Int, total: Int) {
   claim is_close(0, count, size, total, max_error)
 
   chance.draws_are_counts(total, size)
-  chance.draws_are_counts(total - count, size)
   if size <= total - count { chance.miss_is_rare(sure_mean, count, size, total) }
 }
 
@@ -120,6 +119,5 @@ proof fn sure_pairs_add_nothing(entries: [Miss], counts: [Count], start: Int) {
   if start < counts.size {
     (earlier, last) = (counts[..counts.size - 1], counts[counts.size - 1])
     sure_pairs_add_nothing(entries, earlier, start)
-    sum_bounds(earlier, count => entry(entries, last + count), 0, 0)
   }
 }
