@@ -138,11 +138,22 @@ Some slips leave a good file with another meaning, and get no warning:
 - A site or a species that's written as `ditto`, or as a `"` that a spreadsheet has quoted, is a name
   like any other.
 
-A million rows usually take a few seconds. The slowest case is a species that a sample holds just under
-48 of on average, at a huge site. That takes about a tenth of a millisecond, so a million of them would
-take about two minutes. `--sd` takes two to six times as long, and its time grows with the number of
-species, not of pairs. Each line of a curve costs as much as that site's line in the table: with `--sd`,
-about a millisecond for 200 species.
+## How long it takes
+
+A million rows usually take a few seconds. Each line of a curve costs as much as that site's line in the
+table at that size, and that depends on the site's counts:
+
+- Most sites get their figures from one short table of chances. A line for 2,000 species and 48,000
+  individuals then takes about 0.02 ms, or 0.1 ms with `--sd`. So `--curve 100` takes about half a second
+  for 40 such sites, and one to three seconds with `--sd`, for even or uneven abundances. A site with a
+  thousand different counts takes about a millisecond a line with `--sd`.
+- That table is too long if the sample is a tiny share of a site that has counts above about 8,000, or
+  above eight times its number of species. Each species is then worked out by itself, and so it is for
+  `--sd` at a site with thousands of different counts. That usually takes a few microseconds a species,
+  but `--sd` can take from twice to over a hundred times as long.
+- The slowest case is a species that a sample holds 35 to 48 of on average, at a huge site. That takes
+  up to about a quarter of a millisecond, or half of one with `--sd`. A million of them would take about
+  four minutes, or eight.
 
 ## What's proved, and what's tested
 
