@@ -118,8 +118,9 @@ Sites are ranked by the figures shown, so a gap of 0.0001 doesn't always mean th
 - A count is a whole number in plain digits, and 0 means absent. A blank, or a mark such as `x` or
   `present`, stops the comparison with an explanation.
 - Rows for the same species and site add up. Names match whatever their case, extra spaces or
-  invisible characters, such as a soft hyphen, a zero-width space or a control character. Turkish İ and ı
-  are the exception: they don't match i and I.
+  invisible characters, such as a soft hyphen, a zero-width space or a control character. Accents count,
+  so Greek capitals without accents don't match: `ΔΑΣΟΣ` isn't `Δάσος`. Nor do Turkish İ and ı match i
+  and I.
 - The curly apostrophes U+2018 and U+2019 match `'`, and the hyphens U+2010 and U+2011 and the en dash
   U+2013 match `-`. No other punctuation is matched or ignored, so `Cettis` and `long tailed` are other
   names than `Cetti's` and `long-tailed`.
@@ -133,10 +134,12 @@ Sites are ranked by the figures shown, so a gap of 0.0001 doesn't always mean th
 Some slips leave a good file with another meaning, and get no warning:
 - Under `site,species,count,note`, the row `Wood,wren,1,200` is a count of 1 with the note "200". Write
   counts without commas.
+- An unquoted comma in a name can shift cells into a spare column. Under `count,site,species,note`, the
+  row `3,Wood, east,wren` is the species "east" at the site "Wood". Put quotes around such a name.
 - A cell that opens with a quote, as in `"big`, runs on to the next one, as in `5"`. Any rows between
   them are part of that cell, and aren't counted.
 - A site or a species that's written as `ditto`, or as a `"` that a spreadsheet has quoted, is a name
-  like any other.
+  like any other. So are `Total` and `?`, so delete a spreadsheet's subtotals.
 
 ## How long it takes
 

@@ -227,13 +227,15 @@ test "a malformed row is refused" {
   expect problem_in("\"Wood,wren,1\n") == Invalid { line: 2, problem: :bad_csv(:unclosed_quote) }
 }
 
-// README.md lists these, and NOTES.md asks whether they should be refused.
+// README.md lists these.
 test "a slip that leaves good CSV is read as it's written" {
   header = "site,species,count,note\n"
   expect summary("{header}Wood,wren,1,200\n") == ["Wood: [1]"]
   expect summary("{header}Wood,wren,3,\"big\nWood,jay,2,5\"\n") == ["Wood: [3]"]
   expect summary("{header}Wood,wren,3,\nMarsh,wren,1,\nMarsh,\"\"\"\",2,\n")
     == ["Wood: [3]", "Marsh: [1, 2]"]
+  expect summary("{header}Wood,wren,5,\nWood,?,1,\nWood,Total,6,\n") == ["Wood: [5, 1, 6]"]
+  expect summary("count,site,species,note\n3,Wood, east,wren\n4,Wood, east,jay\n") == ["Wood: [7]"]
 }
 
 test "damaged input is read or refused, and never panics" (position: u16, new_byte: Ascii?) {

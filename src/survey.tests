@@ -43,6 +43,7 @@ test "other differences do make a new name" {
     ("Plot 1.2", "Plot 1-2"),
     ("Pr\u{e9}", "Pre"),
     ("k\u{131}r", "kir"),
+    ("Δάσος", "ΔΑΣΟΣ"),
     ("Parus major", "major Parus"),
     ("Parus major", "Parus major major"),
     ("\u{68ee}", "\u{6797}"),
