@@ -444,6 +444,33 @@ test "with --size, the curves end there and are ranked there" with scenarios {
   })
 }
 
+test "curves and their spread are accurate where many species share a count" with scenarios {
+  var records = "site,species,count\n"
+  for site in 0..2 {
+    for rank in 1..=30 { records.add("S{site},sp{rank},{(60 + site) / rank}\n") }
+  }
+
+  with_tool(() => {
+    expect run_command("--curve 50 --sd", input: records) == CommandResult {
+      stdout: """
+        site,size,expected,sd
+        S0,50,18.8358,2.0380
+        S0,100,25.3798,1.7222
+        S0,150,28.5130,1.1159
+        S0,200,29.8130,0.4244
+        S0,231,30.0000,0.0000
+        S1,50,18.7949,2.0394
+        S1,100,25.3413,1.7272
+        S1,150,28.4861,1.1247
+        S1,200,29.8018,0.4365
+        S1,231,30.0000,0.0000
+        S1,232,30.0000,0.0000
+
+        """,
+    }
+  })
+}
+
 test "curves and their spread are accurate for huge counts" with scenarios {
   records = """
     site,species,count
