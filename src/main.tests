@@ -88,6 +88,23 @@ test "sites that are equally rich get the same figure" with scenarios {
   })
 }
 
+test "a tie at exactly halfway keeps the records' order, above a poorer site" with scenarios {
+  rows = "Fen,a,31\nFen,b,1\nWood,a,3\nWood,b,27\nWood,c,36\nMarsh,a,1\nMarsh,b,15\nMarsh,c,16\n"
+  with_tool(() => {
+    expect run_command("-n 3", input: "site,species,count\n{rows}") == CommandResult {
+      stdout: """
+        Compared at a sample of 3 individuals
+
+        Site   Individuals  Observed species  Expected species
+        Wood            66                 3            1.8438
+        Marsh           32                 3            1.8438
+        Fen             32                 2            1.0938
+
+        """,
+    }
+  })
+}
+
 test "a larger size is refused, with the smallest site named" with scenarios {
   (size, shown) =
     each(("21", "21"), ("71", "71"), ("10000000000000000000", "10,000,000,000,000,000,000"))
@@ -187,6 +204,47 @@ test "NA is a good site or note, and Na is a good species" with scenarios {
   })
 }
 
+test "NA with an invisible character beside it is a species" with scenarios {
+  records = "site|species|count\nWood|wren|5\nWood|NA\u{200b}|1\nMarsh|coot|3\n"
+  with_tool(() => {
+    expect run_command("", input: records) == CommandResult {
+      stdout: """
+        Compared at a sample of 3 individuals
+
+        Site   Individuals  Observed species  Expected species
+        Wood             6                 2            1.5000
+        Marsh            3                 1            1.0000
+
+        """,
+    }
+  })
+}
+
+test "a spreadsheet's export is compared, with its empty rows and spare column" with scenarios {
+  records = "\u{feff}Count\tDate\tSpecies\tSITE\r\n\t\t\t\r\n1200\tMay\twren\tWood\r\n"
+    + "700\tMay\tcoot\tMarsh\r\n3\tMay\tJay\twood\r\n301\tMay\tsnipe\tMarsh\r\n"
+    + "0\tMay\towl\tWood\r\n001\tMay\tjay\tWood\r\n\r\n"
+  with_tool(() => {
+    expect run_command("--sd -", input: records) == CommandResult {
+      stdout: """
+        Compared at a sample of 1,001 individuals
+
+        Site   Individuals  Observed species  Expected species  Standard deviation
+        Marsh        1,001                 2            2.0000              0.0000
+        Wood         1,204                 2            1.9992              0.0281
+
+        """,
+    }
+  })
+}
+
+test "a site whose rows add up to more than the largest total is refused" with scenarios {
+  with_tool(() => {
+    expect run_on("Sea,cod,9223372036854775807\nPond,newt,2\nsea,eel,1\n")
+      == refusal("line 4: site \"sea\" has more than 9,223,372,036,854,775,807 individuals")
+  })
+}
+
 test "other faults in the records are explained" with scenarios {
   with_tool(() => {
     expect run_on("") == refusal("there are no records to compare")
@@ -278,6 +336,8 @@ test "a wrong command line or a missing file exits with 2" with scenarios {
 
     expect run_command("x")
       == CommandResult { exit_code: 2, stderr: "rarefy: \"x\": no such file or folder\n" }
+    expect run_command("missing.csv")
+      == CommandResult { exit_code: 2, stderr: "rarefy: \"missing.csv\": no such file or folder\n" }
     expect run_command("--help").stdout.contains("usage")
   })
 }
@@ -373,6 +433,14 @@ test "what the table refuses is refused in the same way with an option" with sce
   })
 }
 
+test "an empty site stops the curves, and is named" with scenarios {
+  with_tool(() => {
+    run = run_command("--curve 2", input: "site,species,count\nWood,wren,4\nBare,wren,0\n")
+    expect run.exit_code == 1 and run.stdout == ""
+    expect run.stderr.contains(`site "Bare" has no individuals`)
+  })
+}
+
 // ## Standard deviations
 
 test "--sd adds a column to the table" with scenarios {
@@ -438,6 +506,32 @@ test "with --size, the curves end there and are ranked there" with scenarios {
         "Dune, ""north""\",1,1.0000,0.0000
         "Dune, ""north""\",2,1.4154,0.4928
         "Dune, ""north""\",3,1.6846,0.6798
+
+        """,
+    }
+  })
+}
+
+test "the order of a site's species changes neither its curve nor its rank" with scenarios {
+  rows = "Pond,a,10\nMere,a,900\nMere,b,60\nMere,c,30\nMere,d,7\nMere,e,2\nMere,f,1\n"
+    + "Lake,a,1\nLake,b,2\nLake,c,7\nLake,d,30\nLake,e,60\nLake,f,900\n"
+  with_tool(() => {
+    expect run_command("--curve 240 --sd", input: "site,species,count\n{rows}") == CommandResult {
+      stdout: """
+        site,size,expected,sd
+        Mere,10,1.8246,0.7132
+        Mere,240,4.5169,0.7410
+        Mere,480,5.1998,0.6753
+        Mere,720,5.6417,0.5231
+        Mere,960,5.9584,0.1999
+        Mere,1000,6.0000,0.0000
+        Lake,10,1.8246,0.7132
+        Lake,240,4.5169,0.7410
+        Lake,480,5.1998,0.6753
+        Lake,720,5.6417,0.5231
+        Lake,960,5.9584,0.1999
+        Lake,1000,6.0000,0.0000
+        Pond,10,1.0000,0.0000
 
         """,
     }
@@ -628,6 +722,15 @@ test "a minimum hides no fault in the records" with scenarios {
   with_tool(() => {
     run = run_command("--min-total 10", input: "site,species,count\n{rows}")
     expect run.exit_code == 1 and run == run_on(rows)
+  })
+}
+
+test "a mark of presence at a small site is explained" with scenarios {
+  rows = "Wood,wren,40\nDitch,wren,1\nDitch,coot,x\n"
+  with_tool(() => {
+    run = run_command("--min-total 10", input: "site,species,count\n{rows}")
+    expect run.exit_code == 1 and run.stdout == ""
+    expect run.stderr.contains(`line 4: "coot" at site "Ditch" is marked "x" without a count`)
   })
 }
 
