@@ -18,7 +18,7 @@ pub type Chance = Int where 0 <= it <= certain
 
 // How far a Chance is proved to be above the exact one, at most. It's never below it, or a result
 // that's exactly halfway between two figures could be rounded either way.
-pub const max_error = 170
+pub const max_chance_error = 170
 
 // A sample that holds m of a species on average misses it with a chance below e^-m, which from here
 // on is too small for a Chance to show. Below this, t(k) < 48^k / k!, so every term fits in an i128
@@ -41,7 +41,7 @@ pub spec fn is_accurate(chance: Int, count: Int, size: Int, total: Int, error: I
 
 pub fn of_appearing(count: Count, size: Count, total: Count) -> Chance {
   require count <= total, size <= total
-  claim is_accurate(result, count, size, total, max_error)
+  claim is_accurate(result, count, size, total, max_chance_error)
   claim never panics except ["deep recursion"]
   claim terminates
   claim if count == 0 { result == 0 }

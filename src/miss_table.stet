@@ -22,10 +22,11 @@ const max_steps = 1 << 14
 const max_steps_per_species = 16
 const max_pairs_per_species = 512
 
-// How far a Miss is below the exact one, at most. Each step rounds down by less than 1.
-pub const max_error = max_steps
+// How far a Miss is below the exact one, at most, in its own finer units. Each step rounds down by
+// less than 1.
+pub const max_miss_error = max_steps
 
-// A sample that holds this many on average misses them with a chance that's below `max_error`.
+// A sample that holds this many on average misses them with a chance below `max_miss_error`.
 const sure_mean = 70
 
 // It answers for every count up to `reach`. The entries stop where the chance is too small to show.
@@ -39,7 +40,7 @@ pub type MissTable {
   claim 1 <= @entries.size <= max_steps + 1 and @entries[0] == unit
   claim @entries.size <= @total - @size + 1
   claim every count in 0..=@reach {
-    is_close(entry(@entries, count), count, @size, @total, max_error)
+    is_close(entry(@entries, count), count, @size, @total, max_miss_error)
   }
 
 spec fn entry(entries: [Miss], count: Int) -> Int {
@@ -77,7 +78,7 @@ pub fn up_to(reach: Count, size: Count, total: Count, species: Size) -> MissTabl
   }
 
   prove every count in 0..=reach {
-    is_close(entry(entries, count), count, size, total, max_error)
+    is_close(entry(entries, count), count, size, total, max_miss_error)
   } by {
     if count > steps { sure_miss_is_close(count, size, total) }
   }
@@ -103,18 +104,18 @@ fn MissTable.miss(self, count: Count) -> Miss {
 // This promises all that `chance.of_appearing` does.
 pub fn MissTable.of_appearing(self, count: Count) -> Chance {
   proved require count <= @reach
-  claim chance.is_accurate(result, count, @size, @total, chance.max_error)
+  claim chance.is_accurate(result, count, @size, @total, chance.max_chance_error)
   claim if count == 0 { result == 0 }
   claim if count > 0 and @size == @total { result == certain }
 
   certain - Int(@miss(count) / fineness)
 }
 
-// Whether `mean` is `added_up` divided among all the draws, or less by up to `max_error` for each
-// of its terms.
+// Whether `mean` is `added_up` divided among all the draws, or less by up to `max_miss_error` for
+// each of its terms.
 pub spec fn MissTable.is_mean(self, mean: Int, added_up: Int, terms: Int) -> Bool {
   all = draws(@total, @size)
-  mean * all <= unit * added_up <= (mean + max_error * terms) * all
+  mean * all <= unit * added_up <= (mean + max_miss_error * terms) * all
 }
 
 // Whether the table reaches the individuals of any two of these species together.

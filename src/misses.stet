@@ -15,15 +15,17 @@ import ./chance { Count, certain, draws, sum_top, term_bottom, term_top }
 
 part proofs/means
 
-// How far a shift is from the exact one, at most.
-pub const max_error = 4
+// How far a shift is from the exact one, at most, in units of 10^-18.
+pub const max_shift_error = 4
 
 // Whether `shift` is the mean number of `others` that a sample misses if it misses `count`
 // individuals, less that mean over all samples.
 pub spec fn is_shift(shift: Int, others: [Count], count: Int, size: Int, total: Int) -> Bool {
   (all, missing) = (draws(total, size), draws(total - count, size))
   exact = misses_of(others, size, total - count) * all - misses_of(others, size, total) * missing
-  (shift - max_error) * missing * all <= certain * exact <= (shift + max_error) * missing * all
+  (shift - max_shift_error) * missing * all
+    <= certain * exact
+    <= (shift + max_shift_error) * missing * all
 }
 
 // How many species are missed, added up over all the draws from a pool.
@@ -53,8 +55,8 @@ pub fn shifts(counts: [Count], size: Count, total: Count) -> List<Integer> {
 
     // The earlier counts are no larger, and a series ends when k reaches its count.
     last = min(last_term, count)
-    if_missed = mean_missed(numerators, last, total - count)
-    overall = mean_missed(numerators, last, total)
+    if_missed = sum_series(numerators, last, total - count)
+    overall = sum_series(numerators, last, total)
     proof shift_is_close(
       if_missed.value(),
       overall.value(),
@@ -106,7 +108,8 @@ fn add_species(edit numerators: [Integer], count: Count, size: Count) {
   }
 }
 
-fn mean_missed(numerators: [Integer], last: Count, pool: Count) -> Integer {
+// How many species a sample from the pool misses on average, by the terms up to t(last).
+fn sum_series(numerators: [Integer], last: Count, pool: Count) -> Integer {
   proved require last < numerators.size and last <= pool
   claim is_rounded_series(result.value(), numerators, last, pool)
 

@@ -119,12 +119,12 @@ pub spec fn is_accurate_row(row: Row, site: Site, size: Int) -> Bool {
     and (size != site.total or row.expected == most)
 }
 
-// Whether `expected` is the sum of the species' exact chances, or up to `max_error` more for each
-// that was observed.
+// Whether `expected` is the sum of the species' exact chances, or up to `max_chance_error` more for
+// each that was observed.
 pub spec fn is_accurate(expected: Int, counts: [Count], size: Int, total: Int) -> Bool {
   all = chance.draws(total, size)
   hits = counts.sum(count => all - chance.draws(total - count, size))
-  error = counts.count(count => count > 0) * chance.max_error
+  error = counts.count(count => count > 0) * chance.max_chance_error
   (expected - error) * all <= chance.certain * hits <= expected * all
 }
 

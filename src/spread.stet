@@ -16,6 +16,11 @@ const half_step_squared: i128 = 2_500_000_000 * i128(certain)
 // back, so that a standard deviation that's exactly halfway between two figures is rounded up.
 const margin = 180
 
+// How far a variance may be above the exact one, in units of 10^-18, times the square of the number
+// of species. The series needs twice its `margin`, or 360, and a table far less. That's rounded up
+// to 20 squared, so that the root is too high by at most README.md's 2 * 10^-8 for each species.
+const max_variance_error = 400
+
 // The exact variance, times the square of the number of draws. A species with the count a adds
 // q(a)(1 - q(a)), and twice q(a + b) - q(a)q(b) for each b before it.
 spec fn exact_variance(counts: [Count], size: Int, total: Int) -> Int {
@@ -32,6 +37,11 @@ spec fn added_variance(count: Int, others: [Count], size: Int, total: Int) -> In
 
 spec fn covariance(a: Int, b: Int, size: Int, total: Int) -> Int {
   draws(total - a - b, size) * draws(total, size) - draws(total - a, size) * draws(total - b, size)
+}
+
+// What either method promises of a variance. It's never below the exact one.
+spec fn is_variance(squared: Int, counts: [Count], size: Int, total: Int) -> Bool {
+  is_near(squared, counts, size, total, 0, max_variance_error * counts.size * counts.size)
 }
 
 // What a shown standard deviation promises, in ten-thousandths. The limits are written out, as in
@@ -75,7 +85,7 @@ pub fn deviation(counts: [Count], size: Count, total: Count) -> Deviation {
 fn variance(counts: [Count], size: Count, total: Count) -> Integer {
   proved require size <= total and counts.sum() <= total and counts.size <= max_species
   proved require every count in counts { 1 <= count <= total }
-  claim is_near(result.value(), counts, size, total, 0, 400 * counts.size * counts.size)
+  claim is_variance(result.value(), counts, size, total)
 
   // A table has to reach the individuals of any two species together.
   largest = counts.max() else 0
@@ -92,20 +102,13 @@ fn variance(counts: [Count], size: Count, total: Count) -> Integer {
 // This is the mean square of how many species are missed, less the square of their mean.
 fn table_variance(counts: [Count], chances: MissTable) -> Integer {
   proved require counts.is_sorted() and counts.size <= max_species and chances.covers_pairs(counts)
-  claim is_near(
-    result.value(),
-    counts,
-    chances.size,
-    chances.total,
-    0,
-    400 * counts.size * counts.size,
-  )
+  claim is_variance(result.value(), counts, chances.size, chances.total)
 
   mean = Integer.from_i128(chances.mean_missed(counts))
   pairs = chances.mean_pairs_missed(counts)
 
   // What rounding can take off is added back, for the same reason as `margin`.
-  lost = Integer.from_int(counts.size).mul_int(counts.size).mul_int(miss_table.max_error)
+  lost = Integer.from_int(counts.size).mul_int(counts.size).mul_int(miss_table.max_miss_error)
   fine = pairs.add(mean).add(lost).mul(Integer.from_i128(miss_table.unit)).sub(mean.mul(mean))
   squared = fine.div_rounded(Integer.from_i128(i128(fineness) * fineness), :ceiling) else never
   proof moments_are_near(squared.value(), mean.value(), pairs.value(), counts, chances)
@@ -115,7 +118,7 @@ fn table_variance(counts: [Count], chances: MissTable) -> Integer {
 fn series_variance(counts: [Count], size: Count, total: Count) -> Integer {
   proved require size <= total and counts.sum() <= total and counts.size <= max_species
   proved require every count in counts { 1 <= count <= total }
-  claim is_near(result.value(), counts, size, total, 0, 400 * counts.size * counts.size)
+  claim is_variance(result.value(), counts, size, total)
 
   // A species that's sure to turn up adds nothing that a Chance can show.
   var rare = counts.filter(count => is_rare(count, size, total))

@@ -86,7 +86,7 @@ test "a table and the series agree on a rich site, far beyond the digits that ar
   (size, total) = (each(2, 100, 2000, 5000), counts.sum())
   chances = miss_table.up_to(1800, size, total, counts.size) else panic("it's short enough")
   gap = series_variance(counts, size, total).sub(table_variance(counts.sorted(), chances))
-  expect gap.abs().compare(Integer.from_int(certain).mul_int(400 * 300 * 300)) <= 0
+  expect gap.abs().compare(Integer.from_int(certain).mul_int(max_variance_error * 300 * 300)) <= 0
 }
 
 test "a result that's exactly halfway is rounded up" {

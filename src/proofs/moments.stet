@@ -24,7 +24,7 @@ proof fn variance_by_moments(counts: [Count], size: Int, total: Int) {
 
 // The square of a mean that's exactly missed / all.
 proof fn square_is_near(mean: Int, missed: Int, species: Int, all: Int) {
-  spec (unit, error) = (miss_table.unit, miss_table.max_error)
+  spec (unit, error) = (miss_table.unit, miss_table.max_miss_error)
 
   require mean >= 0, species >= 0, all > 0, missed <= species * all
   require mean * all <= unit * missed <= (mean + error * species) * all
@@ -47,7 +47,7 @@ proof fn moments_are_near(
   chances: MissTable,
 ) {
   spec (size, total, species) = (chances.size, chances.total, counts.size)
-  spec lost = species * species * miss_table.max_error
+  spec lost = species * species * miss_table.max_miss_error
   spec fine = (pairs + mean + lost) * miss_table.unit - mean * mean
 
   require counts.sum() <= total, mean >= 0
@@ -59,7 +59,7 @@ proof fn moments_are_near(
   )
   require (squared - 1) * fineness * fineness < fine <= squared * fineness * fineness
 
-  claim is_near(squared, counts, size, total, 0, 400 * species * species)
+  claim is_variance(squared, counts, size, total)
 
   (all, missed) = (draws(total, size), misses.misses_of(counts, size, total))
   (unit, exact) = (miss_table.unit, exact_variance(counts, size, total))
@@ -73,7 +73,7 @@ proof fn moments_are_near(
   prove (fine - 3 * unit * lost) * all * all <= unit * unit * exact <= fine * all * all
   mul_monotonic(fine, squared * fineness * fineness, all * all)
   mul_monotonic(
-    (squared - 400 * species * species * certain) * fineness * fineness,
+    (squared - max_variance_error * species * species * certain) * fineness * fineness,
     fine - 3 * unit * lost,
     all * all,
   )

@@ -7,7 +7,7 @@ proof fn shortcuts_are_accurate(count: Int, size: Int, total: Int) {
   claim if count == 0 { is_accurate(0, count, size, total, 0) }
   claim if size > total - count { is_accurate(certain, count, size, total, 0) }
   claim if count > 0 and count * size >= sure_mean * total {
-    is_accurate(certain, count, size, total, max_error)
+    is_accurate(certain, count, size, total, max_chance_error)
   }
 
   draws_are_counts(total, size)

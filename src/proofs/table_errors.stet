@@ -32,7 +32,7 @@ proof fn step_stays_close(miss: Int, next: Int, count: Int, size: Int, total: In
 proof fn sure_miss_is_close(count: Int, size: Int, total: Int) {
   require 1 <= count <= total, 0 <= size <= total
   require size > total - count or count * size >= sure_mean * total
-  claim is_close(0, count, size, total, max_error)
+  claim is_close(0, count, size, total, max_miss_error)
 
   chance.draws_are_counts(total, size)
   if size <= total - count { chance.miss_is_rare(sure_mean, count, size, total) }
@@ -69,7 +69,7 @@ proof fn entry_sum_is_close(chances: MissTable, counts: [Count], added: Int) {
       added + last,
       chances.size,
       chances.total,
-      max_error,
+      max_miss_error,
     )
   }
 }

@@ -70,10 +70,10 @@ proof fn covariances_are_bounded(count: Int, others: [Count], size: Int, total: 
 // A species' own term, q(1 - q), with q at missing / all.
 proof fn own_term_is_near(miss: Int, missing: Int, all: Int) {
   spec exact = certain * certain * missing * (all - missing)
-  spec error = chance.max_error * certain
+  spec error = chance.max_chance_error * certain
 
   require 0 <= miss <= certain, 0 <= missing <= all
-  require miss * all <= certain * missing <= (miss + chance.max_error) * all
+  require miss * all <= certain * missing <= (miss + chance.max_chance_error) * all
 
   claim (miss * (certain - miss) - error) * all * all
     <= exact
@@ -87,13 +87,13 @@ proof fn own_term_is_near(miss: Int, missing: Int, all: Int) {
 
 // The sum of a species' covariances with `others` species, which is exactly sum / all^2.
 proof fn pair_terms_are_near(miss: Int, shift: Int, sum: Int, others: Int, missing: Int, all: Int) {
-  spec error = misses.max_error
+  spec error = misses.max_shift_error
 
   require 0 <= miss <= certain, 0 < missing <= all, -others * missing * all <= sum <= 0, others >= 0
-  require miss * all <= certain * missing <= (miss + chance.max_error) * all
+  require miss * all <= certain * missing <= (miss + chance.max_chance_error) * all
   require (shift - error) * missing * all <= certain * sum <= (shift + error) * missing * all
 
-  claim (miss * shift - (error + chance.max_error * others) * certain) * all * all
+  claim (miss * shift - (error + chance.max_chance_error * others) * certain) * all * all
     <= certain * certain * sum
     <= (miss * shift + error * certain) * all * all
 
@@ -101,7 +101,7 @@ proof fn pair_terms_are_near(miss: Int, shift: Int, sum: Int, others: Int, missi
   mul_monotonic((shift - error) * missing * all, certain * sum, miss * all)
   mul_monotonic(certain * sum, (shift + error) * missing * all, miss * all)
   mul_monotonic(-others * missing * all, sum, gap)
-  prove (miss * shift - (error + chance.max_error * others) * certain) * all * all * missing
+  prove (miss * shift - (error + chance.max_chance_error * others) * certain) * all * all * missing
     <= certain * certain * sum * missing
 }
 
@@ -116,7 +116,7 @@ proof fn sum_stays_near(
 ) {
   require 0 <= at < counts.size, counts.sum() <= total, 0 <= size <= total - counts[at]
   require 0 <= appearing <= certain
-  require chance.is_accurate(appearing, counts[at], size, total, chance.max_error)
+  require chance.is_accurate(appearing, counts[at], size, total, chance.max_chance_error)
   require misses.is_shift(shift, counts[..at], counts[at], size, total)
   require is_near_sum(sum, counts[..at], size, total)
   claim is_near_sum(
@@ -173,7 +173,7 @@ proof fn sure_pairs_add_little(count: Int, others: [Count], size: Count, total: 
 
   claim left_out <= 0
   claim -certain * left_out
-    <= chance.max_error * (others.size - rare.size) * draws(total, size) * draws(total, size)
+    <= chance.max_chance_error * (others.size - rare.size) * draws(total, size) * draws(total, size)
 
   decreases others.size
 
@@ -185,7 +185,7 @@ proof fn sure_pairs_add_little(count: Int, others: [Count], size: Count, total: 
       miss_is_share(count, size, total)
       chance.draws_are_counts(total - count - last, size)
       mul_monotonic(draws(total - count, size), all, missing)
-      mul_monotonic(certain * missing, chance.max_error * all, all)
+      mul_monotonic(certain * missing, chance.max_chance_error * all, all)
     }
   }
 }
@@ -193,7 +193,7 @@ proof fn sure_pairs_add_little(count: Int, others: [Count], size: Count, total: 
 proof fn sure_species_add_little(counts: [Count], size: Count, total: Count) {
   spec rare = counts.filter(count => is_rare(count, size, total))
   spec left_out = exact_variance(counts, size, total) - exact_variance(rare, size, total)
-  spec unit = chance.max_error * draws(total, size) * draws(total, size)
+  spec unit = chance.max_chance_error * draws(total, size) * draws(total, size)
 
   require counts.sum() <= total, size <= total
 
@@ -212,10 +212,10 @@ proof fn sure_species_add_little(counts: [Count], size: Count, total: Count) {
       sure_pairs_add_little(last, earlier, size, total)
     } else {
       prove rare == kept
-      prove certain * missing <= chance.max_error * all
+      prove certain * missing <= chance.max_chance_error * all
       covariances_are_bounded(last, earlier, size, total)
-      mul_monotonic(certain * missing, chance.max_error * all, all)
-      mul_monotonic(certain * missing, chance.max_error * all, earlier.size * all)
+      mul_monotonic(certain * missing, chance.max_chance_error * all, all)
+      mul_monotonic(certain * missing, chance.max_chance_error * all, earlier.size * all)
       mul_nonnegative(missing, all - missing)
     }
   }
@@ -224,13 +224,13 @@ proof fn sure_species_add_little(counts: [Count], size: Count, total: Count) {
 proof fn errors_add_up(sum: Int, counts: [Count], rare: [Count], size: Int, total: Int) {
   spec species = counts.size
   spec left_out = exact_variance(counts, size, total) - exact_variance(rare, size, total)
-  spec unit = chance.max_error * draws(total, size) * draws(total, size)
+  spec unit = chance.max_chance_error * draws(total, size) * draws(total, size)
 
   require rare.size <= species, is_near_sum(sum, rare, size, total)
   require certain * left_out <= (species - rare.size) * unit
   require -certain * left_out <= (species * species - rare.size * rare.size) * unit
 
-  claim is_near(sum + certain * margin * species, counts, size, total, 0, 400 * species * species)
+  claim is_variance(sum + certain * margin * species, counts, size, total)
 }
 
 proof fn variance_vanishes(counts: [Count], size: Int, total: Int) {
@@ -280,19 +280,20 @@ proof fn each_species_adds_under_one(counts: [Count], size: Int, total: Int) {
 
 proof fn variance_fits(squared: Int, counts: [Count], size: Int, total: Int) {
   require counts.sum() <= total, 0 <= size <= total, counts.size <= max_species
-  require is_near(squared, counts, size, total, 0, 400 * counts.size * counts.size)
+  require is_variance(squared, counts, size, total)
   claim squared <= 2 * max_species * certain * certain
 
   each_species_adds_under_one(counts, size, total)
   chance.draws_are_counts(total, size)
-  prove squared - 400 * counts.size * counts.size * certain <= certain * certain * counts.size
+  prove squared - max_variance_error * counts.size * counts.size * certain
+    <= certain * certain * counts.size
 }
 
 proof fn root_is_fair(units: Int, squared: Int, counts: [Count], size: Int, total: Int) {
   spec observed = counts.filter(count => count > 0)
 
   require 0 <= size <= total, is_root_of(units, squared)
-  require is_near(squared, observed, size, total, 0, 400 * observed.size * observed.size)
+  require is_variance(squared, observed, size, total)
 
   claim is_fair(units, counts, size, total)
 
