@@ -1,6 +1,6 @@
 // The chances that a sample misses 0, 1, 2 … given individuals.
 //
-// Each follows from the one before in a single step, where the series in chance.stet takes up to
+// Each follows from the one before in a single step, where the series in series.stet takes up to
 // 170 for each species. So one table serves all of a site's species, unless a sample can miss
 // counts so large that it would take longer to reach them.
 import big { Integer }
@@ -101,7 +101,7 @@ fn MissTable.miss(self, count: Count) -> Miss {
   if count < @entries.size { @entries[count] } else { 0 }
 }
 
-// This promises all that `chance.of_appearing` does.
+// This promises all that `series.of_appearing` does.
 pub fn MissTable.of_appearing(self, count: Count) -> Chance {
   proved require count <= @reach
   claim chance.is_accurate(result, count, @size, @total, chance.max_chance_error)

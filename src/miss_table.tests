@@ -1,4 +1,4 @@
-import big { Integer }
+import ./series
 
 fn table_for(reach: Count, size: Count, total: Count) -> MissTable {
   up_to(reach, size, total, species: 2000) else panic("it's short enough")
@@ -18,7 +18,7 @@ fn exact_miss(count: Int, size: Int, total: Int) -> i128 {
 
 fn MissTable.is_right_at(self, count: Count) -> Bool {
   0 <= exact_miss(count, @size, @total) - @miss(count) <= count
-    and (@of_appearing(count) - chance.of_appearing(count, @size, @total)).abs() <= 170
+    and (@of_appearing(count) - series.of_appearing(count, @size, @total)).abs() <= 170
 }
 
 test "every small case matches the exact fraction" {

@@ -2,7 +2,7 @@
 //
 // A variance needs this for every pair of species, and 5,000 species make 12 million pairs. But a
 // sample that misses a species was drawn from the rest, a smaller pool. By the series in
-// chance.stet, a sample from a pool misses another species with the chance t(0) - t(1) + t(2) - …,
+// series.stet, a sample from a pool misses another species with the chance t(0) - t(1) + t(2) - …,
 // where
 //
 //     t(k) = draws(count, k) * draws(size, k) / (k! * draws(pool, k))
@@ -11,7 +11,8 @@
 // species, gives how many of them are missed, for any pool. Its terms cancel each other's digits,
 // so they're kept exact.
 import big { Integer }
-import ./chance { Count, certain, draws, sum_top, term_bottom, term_top }
+import ./chance { Count, certain, draws }
+import ./series { sum_top, term_bottom, term_top }
 
 part proofs/means
 

@@ -2,6 +2,7 @@
 import big
 import ./chance { Count }
 import ./miss_table
+import ./series
 import ./spread { Deviation }
 import ./survey { Site }
 
@@ -140,7 +141,7 @@ fn expected_species(counts: [Count], size: Count, total: Count) -> i128 {
   for at, count in counts {
     invariant 0 <= expected <= counts[..at].count(each => each > 0) * chance.certain
 
-    expected += misses?.of_appearing(count) else chance.of_appearing(count, size, total)
+    expected += misses?.of_appearing(count) else series.of_appearing(count, size, total)
   }
 
   expected

@@ -4,6 +4,7 @@ import big { Integer }
 import ./chance { Count, certain, draws }
 import ./miss_table { MissTable, fineness, max_species }
 import ./misses
+import ./series
 
 part proofs/variance, proofs/moments
 
@@ -132,7 +133,7 @@ fn series_variance(counts: [Count], size: Count, total: Count) -> Integer {
 }
 
 fn is_rare(count: Count, size: Count, total: Count) -> Bool {
-  size <= total - count and chance.of_appearing(count, size, total) < certain
+  size <= total - count and series.of_appearing(count, size, total) < certain
 }
 
 // A species' q(a + b) - q(a)q(b), over those before it, add up to q(a) times its shift.
@@ -145,7 +146,7 @@ fn rare_variance(counts: [Count], size: Count, total: Count) -> Integer {
   for at, shift in misses.shifts(counts, size, total) {
     invariant is_near_sum(sum.value(), counts[..at], size, total)
 
-    appearing = chance.of_appearing(counts[at], size, total)
+    appearing = series.of_appearing(counts[at], size, total)
     proof sum_stays_near(sum.value(), shift.value(), appearing, counts, at, size, total)
     sum = sum.add(shift.mul_int(2).add_int(appearing).mul_int(certain - appearing))
   }

@@ -61,8 +61,8 @@ proof fn gaps_add_up(k: Int, counts: [Count], largest: Int, size: Int, pool: Int
 
   if counts.last() is some(last) {
     gaps_add_up(k, counts[..counts.size - 1], largest, size, pool)
-    chance.partial_sum_is_close(k, last, size, pool)
-    chance.terms_grow_with_count(k, last, largest, size)
+    series.partial_sum_is_close(k, last, size, pool)
+    series.terms_grow_with_count(k, last, largest, size)
     chance.draws_are_counts(pool, size)
     mul_monotonic(term_top(k, last, size).abs(), term_top(k, largest, size).abs(), all)
   }
@@ -89,7 +89,7 @@ proof fn mean_is_close(
   series_adds_up(numerators, k, counts, size, pool)
   gaps_add_up(k, counts, largest, size, pool)
   chance.draws_are_counts(pool, size)
-  chance.bottoms_grow_with_total(k, pool, pool)
+  series.bottoms_grow_with_total(k, pool, pool)
   (top, bottom) = (series_top(numerators, k, pool), term_bottom(k, pool))
   exact = misses_of(counts, size, pool)
   prove certain * (top * all - bottom * exact).abs() <= bottom * all
@@ -119,8 +119,8 @@ proof fn shift_is_close(
 
   (earlier, count, largest) = (counts[..at], counts[at], counts[counts.size - 1])
   prove every other in earlier { other <= count and other <= total - count }
-  chance.bottoms_grow_with_total(k, total - largest, total - count)
-  chance.bottoms_grow_with_total(k, total - largest, total)
+  series.bottoms_grow_with_total(k, total - largest, total - count)
+  series.bottoms_grow_with_total(k, total - largest, total)
   mean_is_close(if_missed, numerators, k, earlier, largest, size, total - count)
   mean_is_close(overall, numerators, k, earlier, largest, size, total)
   (all, missing) = (draws(total, size), draws(total - count, size))

@@ -1,4 +1,4 @@
-part of chance
+part of series
 
 // How close the series is to the chance of a miss, if its terms are exact and it stops at t(k).
 

@@ -1,4 +1,4 @@
-part of chance
+part of series
 
 // Why `series_from` gives the hypergeometric chance, and why its rounding errors stay small.
 //
@@ -188,4 +188,19 @@ proof fn series_is_accurate(missing: Int, count: Int, size: Int, total: Int) {
   (misses, all) = (draws(total - count, size), draws(total, size))
   prove missing * all <= certain * misses
   prove certain * misses <= (missing + last_term) * all
+}
+
+// Why `of_appearing` may answer without the series.
+proof fn shortcuts_are_accurate(count: Int, size: Int, total: Int) {
+  require 0 <= count <= total, 0 <= size <= total
+  claim if count == 0 { is_accurate(0, count, size, total, 0) }
+  claim if size > total - count { is_accurate(certain, count, size, total, 0) }
+  claim if count > 0 and count * size >= sure_mean * total {
+    is_accurate(certain, count, size, total, max_chance_error)
+  }
+
+  draws_are_counts(total, size)
+  if count > 0 and size <= total - count and count * size >= sure_mean * total {
+    chance.miss_is_rare(sure_mean, count, size, total)
+  }
 }

@@ -1,20 +1,6 @@
 part of chance
 
-// Why `of_appearing` may answer without the series.
-
-proof fn shortcuts_are_accurate(count: Int, size: Int, total: Int) {
-  require 0 <= count <= total, 0 <= size <= total
-  claim if count == 0 { is_accurate(0, count, size, total, 0) }
-  claim if size > total - count { is_accurate(certain, count, size, total, 0) }
-  claim if count > 0 and count * size >= sure_mean * total {
-    is_accurate(certain, count, size, total, max_chance_error)
-  }
-
-  draws_are_counts(total, size)
-  if count > 0 and size <= total - count and count * size >= sure_mean * total {
-    miss_is_rare(sure_mean, count, size, total)
-  }
-}
+// Facts about draws that both the table and the series rely on.
 
 pub proof fn draws_are_counts(total: Int, size: Int) {
   require total >= 0, size >= 0
