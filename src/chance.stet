@@ -6,6 +6,9 @@ part proofs/draws
 
 pub type Count = Int where it >= 0
 
+// No Map has room for more species.
+pub const max_species = 1 << 32
+
 // Chances are whole numbers of 10^-18, so they add up exactly and in any order.
 pub const certain = 1_000_000_000_000_000_000
 pub type Chance = Int where 0 <= it <= certain

@@ -4,18 +4,15 @@
 // 170 for each species. So one table serves all of a site's species, unless a sample can miss
 // counts so large that it would take longer to reach them.
 import big { Integer }
-import ./chance { Chance, Count, certain, draws }
-import ./misses { misses_of }
+import ./chance { Chance, Count, certain, draws, max_species }
+import ./variance { exact_variance, misses_of }
 
-part proofs/table_errors
+part proofs/table_errors, proofs/moments
 
 // A table is this much finer than a Chance, since a variance adds up an error for each pair.
-pub const fineness = 1 << 32
-pub const unit: i128 = i128(certain) * fineness
-pub type Miss = i128 where 0 <= it <= unit
-
-// No Map has room for more species.
-pub const max_species = 1 << 32
+const fineness = 1 << 32
+const unit: i128 = i128(certain) * fineness
+type Miss = i128 where 0 <= it <= unit
 
 // Beyond any of these, the series are quicker.
 const max_steps = 1 << 14
@@ -24,7 +21,7 @@ const max_pairs_per_species = 512
 
 // How far a Miss is below the exact one, at most, in its own finer units. Each step rounds down by
 // less than 1.
-pub const max_miss_error = max_steps
+const max_miss_error = max_steps
 
 // A sample that holds this many on average misses them with a chance below `max_miss_error`.
 const sure_mean = 70
@@ -111,9 +108,25 @@ pub fn MissTable.of_appearing(self, count: Count) -> Chance {
   certain - Int(@miss(count) / fineness)
 }
 
+// This is the mean square of how many species are missed, less the square of their mean.
+pub fn MissTable.variance(self, counts: [Count]) -> Integer {
+  proved require counts.is_sorted() and counts.size <= max_species and @covers_pairs(counts)
+  claim variance.is_variance(result.value(), counts, @size, @total)
+
+  mean = Integer.from_i128(@mean_missed(counts))
+  pairs = @mean_pairs_missed(counts)
+
+  // What rounding can take off is added back, so that a root that's exactly halfway is rounded up.
+  lost = Integer.from_int(counts.size).mul_int(counts.size).mul_int(max_miss_error)
+  fine = pairs.add(mean).add(lost).mul(Integer.from_i128(unit)).sub(mean.mul(mean))
+  squared = fine.div_rounded(Integer.from_i128(i128(fineness) * fineness), :ceiling) else never
+  proof moments_are_near(squared.value(), mean.value(), pairs.value(), counts, self)
+  squared
+}
+
 // Whether `mean` is `added_up` divided among all the draws, or less by up to `max_miss_error` for
 // each of its terms.
-pub spec fn MissTable.is_mean(self, mean: Int, added_up: Int, terms: Int) -> Bool {
+spec fn MissTable.is_mean(self, mean: Int, added_up: Int, terms: Int) -> Bool {
   all = draws(@total, @size)
   mean * all <= unit * added_up <= (mean + max_miss_error * terms) * all
 }
@@ -124,14 +137,14 @@ pub spec fn MissTable.covers_pairs(self, counts: [Count]) -> Bool {
 }
 
 // How many ordered pairs of species are missed, added up over all the draws.
-pub spec fn pairs_missed(counts: [Count], size: Int, total: Int) -> Int {
+spec fn pairs_missed(counts: [Count], size: Int, total: Int) -> Int {
   last = counts.last() else return 0
   earlier = counts[..counts.size - 1]
   pairs_missed(earlier, size, total) + 2 * misses_of(earlier, size, total - last)
 }
 
 // How many species a sample misses, on average.
-pub fn MissTable.mean_missed(self, counts: [Count]) -> i128 {
+fn MissTable.mean_missed(self, counts: [Count]) -> i128 {
   proved require counts.size <= max_species and every count in counts { count <= @reach }
   claim result >= 0 and @is_mean(result, misses_of(counts, @size, @total), counts.size)
 
@@ -160,7 +173,7 @@ pub fn MissTable.is_quick_for_pairs(self, counts: [Count]) -> Bool {
 
 // How many ordered pairs of species a sample misses, on average. The species that share a count are
 // taken together, and a rich site has few different counts.
-pub fn MissTable.mean_pairs_missed(self, counts: [Count]) -> Integer {
+fn MissTable.mean_pairs_missed(self, counts: [Count]) -> Integer {
   proved require counts.is_sorted() and counts.size <= max_species and @covers_pairs(counts)
   claim @is_mean(
     result.value(),

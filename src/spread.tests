@@ -56,7 +56,7 @@ fn matches_formula(counts: [Count], size: Count) -> Bool {
   }
 
   // Most small counts go by a table, so the series is tried on them too.
-  by_series = rounded_root(series_variance(counts.filter(count => count > 0), size, total))
+  by_series = rounded_root(series_variance.of(counts.filter(count => count > 0), size, total))
   is_root(deviation(counts, size, total), top, all.mul(all))
     and is_root(by_series, top, all.mul(all))
 }
@@ -85,8 +85,10 @@ test "a table and the series agree on a rich site, far beyond the digits that ar
   counts: List<Count> = List.filled_by(300, at => 900 / (at + 1))
   (size, total) = (each(2, 100, 2000, 5000), counts.sum())
   chances = miss_table.up_to(1800, size, total, counts.size) else panic("it's short enough")
-  gap = series_variance(counts, size, total).sub(table_variance(counts.sorted(), chances))
-  expect gap.abs().compare(Integer.from_int(certain).mul_int(max_variance_error * 300 * 300)) <= 0
+  gap = series_variance.of(counts, size, total).sub(chances.variance(counts.sorted()))
+  expect gap.abs()
+      .compare(Integer.from_int(certain).mul_int(variance.max_variance_error * 300 * 300))
+    <= 0
 }
 
 test "a result that's exactly halfway is rounded up" {

@@ -1,4 +1,4 @@
-part of misses
+part of series_variance
 
 // Why one series serves for many species, and why it can stop where it does.
 

@@ -1,15 +1,14 @@
-part of spread
+part of miss_table
 
 // Why the means that a table gives make a variance that's as near as the series'.
 
 proof fn variance_by_moments(counts: [Count], size: Int, total: Int) {
-  spec missed = misses.misses_of(counts, size, total)
+  spec missed = misses_of(counts, size, total)
 
   require counts.sum() <= total, 0 <= size <= total
 
   claim exact_variance(counts, size, total)
-    == (missed + miss_table.pairs_missed(counts, size, total)) * draws(total, size)
-      - missed * missed
+    == (missed + pairs_missed(counts, size, total)) * draws(total, size) - missed * missed
   claim 0 <= missed <= counts.size * draws(total, size)
 
   decreases counts.size
@@ -17,14 +16,14 @@ proof fn variance_by_moments(counts: [Count], size: Int, total: Int) {
   if counts.last() is some(last) {
     earlier = counts[..counts.size - 1]
     variance_by_moments(earlier, size, total)
-    covariances_are_bounded(last, earlier, size, total)
-    miss_is_share(last, size, total)
+    variance.covariances_are_bounded(last, earlier, size, total)
+    variance.miss_is_share(last, size, total)
   }
 }
 
 // The square of a mean that's exactly missed / all.
 proof fn square_is_near(mean: Int, missed: Int, species: Int, all: Int) {
-  spec (unit, error) = (miss_table.unit, miss_table.max_miss_error)
+  spec error = max_miss_error
 
   require mean >= 0, species >= 0, all > 0, missed <= species * all
   require mean * all <= unit * missed <= (mean + error * species) * all
@@ -47,23 +46,19 @@ proof fn moments_are_near(
   chances: MissTable,
 ) {
   spec (size, total, species) = (chances.size, chances.total, counts.size)
-  spec lost = species * species * miss_table.max_miss_error
-  spec fine = (pairs + mean + lost) * miss_table.unit - mean * mean
+  spec lost = species * species * max_miss_error
+  spec fine = (pairs + mean + lost) * unit - mean * mean
 
   require counts.sum() <= total, mean >= 0
-  require chances.is_mean(mean, misses.misses_of(counts, size, total), species)
-  require chances.is_mean(
-    pairs,
-    miss_table.pairs_missed(counts, size, total),
-    species * (species - 1),
-  )
+  require chances.is_mean(mean, misses_of(counts, size, total), species)
+  require chances.is_mean(pairs, pairs_missed(counts, size, total), species * (species - 1))
   require (squared - 1) * fineness * fineness < fine <= squared * fineness * fineness
 
-  claim is_variance(squared, counts, size, total)
+  claim variance.is_variance(squared, counts, size, total)
 
-  (all, missed) = (draws(total, size), misses.misses_of(counts, size, total))
-  (unit, exact) = (miss_table.unit, exact_variance(counts, size, total))
-  square = missed + miss_table.pairs_missed(counts, size, total)
+  (all, missed) = (draws(total, size), misses_of(counts, size, total))
+  exact = exact_variance(counts, size, total)
+  square = missed + pairs_missed(counts, size, total)
   variance_by_moments(counts, size, total)
   square_is_near(mean, missed, species, all)
   mul_monotonic((pairs + mean) * all, unit * square, all)
@@ -73,7 +68,7 @@ proof fn moments_are_near(
   prove (fine - 3 * unit * lost) * all * all <= unit * unit * exact <= fine * all * all
   mul_monotonic(fine, squared * fineness * fineness, all * all)
   mul_monotonic(
-    (squared - max_variance_error * species * species * certain) * fineness * fineness,
+    (squared - variance.max_variance_error * species * species * certain) * fineness * fineness,
     fine - 3 * unit * lost,
     all * all,
   )

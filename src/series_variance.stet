@@ -1,6 +1,6 @@
-// How missing one species changes the chance of missing the others.
+// The variance by the series, which is the fallback for a site that a table would be slow for.
 //
-// A variance needs this for every pair of species, and 5,000 species make 12 million pairs. But a
+// A variance has a term for every pair of species, and 5,000 species make 12 million pairs. But a
 // sample that misses a species was drawn from the rest, a smaller pool. By the series in
 // series.stet, a sample from a pool misses another species with the chance t(0) - t(1) + t(2) - …,
 // where
@@ -11,17 +11,60 @@
 // species, gives how many of them are missed, for any pool. Its terms cancel each other's digits,
 // so they're kept exact.
 import big { Integer }
-import ./chance { Count, certain, draws }
+import ./chance { Count, certain, draws, max_species }
 import ./series { sum_top, term_bottom, term_top }
+import ./variance { covariance, exact_variance, misses_of }
 
-part proofs/means
+part proofs/means, proofs/series_errors
 
 // How far a shift is from the exact one, at most, in units of 10^-18.
-pub const max_shift_error = 4
+const max_shift_error = 4
+
+// The most that rounding can take off a variance for each species, in units of 10^-18. It's added
+// back, so that a standard deviation that's exactly halfway between two figures is rounded up.
+const margin = 180
+
+pub fn of(counts: [Count], size: Count, total: Count) -> Integer {
+  proved require size <= total and counts.sum() <= total and counts.size <= max_species
+  proved require every count in counts { 1 <= count <= total }
+  claim variance.is_variance(result.value(), counts, size, total)
+
+  // A species that's sure to turn up adds nothing that a Chance can show.
+  var rare = counts.filter(count => is_rare(count, size, total))
+  spec unsorted = rare
+  rare.sort()
+  proof sure_species_add_little(counts, size, total)
+  proof variance.order_is_ignored(unsorted, rare, size, total)
+  sum = rare_variance(rare, size, total)
+  proof errors_add_up(sum.value(), counts, unsorted, size, total)
+  sum.add(Integer.from_int(certain).mul_int(margin * counts.size))
+}
+
+fn is_rare(count: Count, size: Count, total: Count) -> Bool {
+  size <= total - count and series.of_appearing(count, size, total) < certain
+}
+
+// A species' q(a + b) - q(a)q(b), over those before it, add up to q(a) times its shift.
+fn rare_variance(counts: [Count], size: Count, total: Count) -> Integer {
+  proved require size <= total and counts.is_sorted() and counts.sum() <= total
+  proved require every count in counts { count >= 1 and size <= total - count }
+  claim is_near_sum(result.value(), counts, size, total)
+
+  var sum = Integer.from_int(0)
+  for at, shift in shifts(counts, size, total) {
+    invariant is_near_sum(sum.value(), counts[..at], size, total)
+
+    appearing = series.of_appearing(counts[at], size, total)
+    proof sum_stays_near(sum.value(), shift.value(), appearing, counts, at, size, total)
+    sum = sum.add(shift.mul_int(2).add_int(appearing).mul_int(certain - appearing))
+  }
+
+  sum
+}
 
 // Whether `shift` is the mean number of `others` that a sample misses if it misses `count`
 // individuals, less that mean over all samples.
-pub spec fn is_shift(shift: Int, others: [Count], count: Int, size: Int, total: Int) -> Bool {
+spec fn is_shift(shift: Int, others: [Count], count: Int, size: Int, total: Int) -> Bool {
   (all, missing) = (draws(total, size), draws(total - count, size))
   exact = misses_of(others, size, total - count) * all - misses_of(others, size, total) * missing
   (shift - max_shift_error) * missing * all
@@ -29,14 +72,9 @@ pub spec fn is_shift(shift: Int, others: [Count], count: Int, size: Int, total: 
     <= (shift + max_shift_error) * missing * all
 }
 
-// How many species are missed, added up over all the draws from a pool.
-pub spec fn misses_of(counts: [Count], size: Int, pool: Int) -> Int {
-  counts.sum(count => draws(pool - count, size))
-}
-
 // For each species, how many more of those before it are missed on average, if it's missed too.
 // That's in units of 10^-18, like a Chance. It's quick as long as a sample could well miss each.
-pub fn shifts(counts: [Count], size: Count, total: Count) -> List<Integer> {
+fn shifts(counts: [Count], size: Count, total: Count) -> List<Integer> {
   proved require counts.is_sorted() and counts.sum() <= total
   proved require every count in counts { count >= 1 and size <= total - count }
   claim result.size == counts.size
