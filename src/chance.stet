@@ -30,3 +30,12 @@ pub spec fn is_accurate(chance: Int, count: Int, size: Int, total: Int, error: I
   hits = all - draws(total - count, size)
   all > 0 and (chance - error) * all <= certain * hits <= chance * all
 }
+
+// Whether `expected` is the sum of the species' exact chances, or up to `max_chance_error` more for
+// each that was observed.
+pub spec fn is_accurate_sum(expected: Int, counts: [Count], size: Int, total: Int) -> Bool {
+  all = draws(total, size)
+  hits = counts.sum(count => all - draws(total - count, size))
+  error = counts.count(count => count > 0) * max_chance_error
+  (expected - error) * all <= certain * hits <= expected * all
+}

@@ -1,8 +1,7 @@
-// The chances that a sample misses 0, 1, 2 … given individuals.
+// A table of the chances that a sample misses 0, 1, 2 … given individuals.
 //
-// Each follows from the one before in a single step, where the series in series.stet takes up to
-// 170 for each species. So one table serves all of a site's species, unless a sample can miss
-// counts so large that it would take longer to reach them.
+// Each follows from the one before in a single step, where the series takes up to 170 for each
+// species. One table gives the chances of all of a site's species, and their variance.
 import big { Integer }
 import ./chance { Chance, Count, certain, draws, max_species }
 import ./variance { exact_variance, misses_of }
@@ -14,10 +13,8 @@ const fineness = 1 << 32
 const unit: i128 = i128(certain) * fineness
 type Miss = i128 where 0 <= it <= unit
 
-// Beyond any of these, the series are quicker.
-const max_steps = 1 << 14
-const max_steps_per_species = 16
-const max_pairs_per_species = 512
+// No table is longer than this, which bounds its error.
+pub const max_steps = 1 << 14
 
 // How far a Miss is below the exact one, at most, in its own finer units. Each step rounds down by
 // less than 1.
@@ -52,17 +49,20 @@ spec fn is_close(miss: Int, count: Int, size: Int, total: Int, error: Int) -> Bo
   all > 0 and miss * all <= unit * draws(total - count, size) <= (miss + error) * all
 }
 
-// Returns none if the table would be too long to be worth it for that many species.
-pub fn up_to(reach: Count, size: Count, total: Count, species: Size) -> MissTable? {
-  proved require reach <= total and size <= total
-  claim if result is some(made) {
-    made.reach == reach and made.size == size and made.total == total
-  }
+// How many steps a table takes. It stops short of `reach` where a miss becomes too rare to show.
+pub fn steps_to(reach: Count, size: Count, total: Count) -> Count {
+  proved require size <= total
 
-  var steps = min(reach, total - size)
-  if i128(steps) * size > i128(sure_mean) * total { steps = Int(i128(sure_mean) * total / size) }
-  if steps > min(max_steps, max_steps_per_species * species) { return none }
+  steps = min(reach, total - size)
+  is_sure = i128(steps) * size > i128(sure_mean) * total
+  if is_sure { Int(i128(sure_mean) * total / size) } else { steps }
+}
 
+pub fn MissTable.new(reach: Count, size: Count, total: Count) -> MissTable {
+  proved require reach <= total and size <= total and steps_to(reach, size, total) <= max_steps
+  claim result.reach == reach and result.size == size and result.total == total
+
+  steps = steps_to(reach, size, total)
   var entries: List<Miss> = [unit]
   proof chance.draws_are_counts(total, size)
   for count in 0..steps {
@@ -97,6 +97,9 @@ fn MissTable.miss(self, count: Count) -> Miss {
 
   if count < @entries.size { @entries[count] } else { 0 }
 }
+
+// Whether the chance of missing that many individuals is large enough to have an entry.
+pub fn MissTable.can_miss(self, count: Count) -> Bool { count < @entries.size }
 
 // This promises all that `series.of_appearing` does.
 pub fn MissTable.of_appearing(self, count: Count) -> Chance {
@@ -163,14 +166,6 @@ fn MissTable.mean_missed(self, counts: [Count]) -> i128 {
 data Group { count: Count, species: Species }
 type Species = Int where 0 <= it <= max_species
 
-// The time that `mean_pairs_missed` takes grows with the square of how many counts are different.
-pub fn MissTable.is_quick_for_pairs(self, counts: [Count]) -> Bool {
-  proved require counts.is_sorted()
-
-  groups = counts.chunks_by(count => count).count(alike => alike[0] < @entries.size)
-  i128(groups) * groups / 2 <= i128(max_pairs_per_species) * counts.size
-}
-
 // How many ordered pairs of species a sample misses, on average. The species that share a count are
 // taken together, and a rich site has few different counts.
 fn MissTable.mean_pairs_missed(self, counts: [Count]) -> Integer {
@@ -184,7 +179,7 @@ fn MissTable.mean_pairs_missed(self, counts: [Count]) -> Integer {
   claim terminates
 
   var pairs = Integer.from_int(0), earlier = List<Group>(), start = 0
-  while start < counts.size and counts[start] < @entries.size {
+  while start < counts.size and @can_miss(counts[start]) {
     invariant 0 <= start <= counts.size and pairs.value() == pair_sum(@entries, counts[..start])
     invariant earlier.sum(group => group.species) == start
     invariant every added: Int {

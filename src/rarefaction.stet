@@ -1,8 +1,7 @@
 // Compares sites by the number of species to expect in samples of one size.
 import big
 import ./chance { Count }
-import ./miss_table
-import ./series
+import ./method
 import ./spread { Deviation }
 import ./survey { Site }
 
@@ -92,7 +91,7 @@ pub fn row_for(site: Site, size: Count, with_sd: Bool) -> Row {
   require size <= site.total
   claim result.site == site.name and result.individuals == site.total
   claim result.observed == site.counts.values().count(count => count > 0)
-  claim is_accurate(result.expected, site.counts.values(), size, site.total)
+  claim chance.is_accurate_sum(result.expected, site.counts.values(), size, site.total)
   claim 0 <= result.expected <= result.observed * chance.certain
   claim if size == site.total { result.expected == result.observed * chance.certain }
   claim (result.deviation is not none) == with_sd
@@ -106,7 +105,7 @@ pub fn row_for(site: Site, size: Count, with_sd: Bool) -> Row {
     site: site.name,
     individuals: site.total,
     observed: site.observed_species(),
-    expected: expected_species(counts, size, site.total),
+    expected: method.expected_species(counts, size, site.total),
     deviation: if with_sd { spread.deviation(counts, size, site.total) } else { none },
   }
 }
@@ -115,34 +114,7 @@ pub fn row_for(site: Site, size: Count, with_sd: Bool) -> Row {
 pub spec fn is_accurate_row(row: Row, site: Site, size: Int) -> Bool {
   counts = site.counts.values()
   most = counts.count(count => count > 0) * chance.certain
-  is_accurate(row.expected, counts, size, site.total)
+  chance.is_accurate_sum(row.expected, counts, size, site.total)
     and 0 <= row.expected <= most
     and (size != site.total or row.expected == most)
-}
-
-// Whether `expected` is the sum of the species' exact chances, or up to `max_chance_error` more for
-// each that was observed.
-pub spec fn is_accurate(expected: Int, counts: [Count], size: Int, total: Int) -> Bool {
-  all = chance.draws(total, size)
-  hits = counts.sum(count => all - chance.draws(total - count, size))
-  error = counts.count(count => count > 0) * chance.max_chance_error
-  (expected - error) * all <= chance.certain * hits <= expected * all
-}
-
-fn expected_species(counts: [Count], size: Count, total: Count) -> i128 {
-  require size <= total
-  proved require every count in counts { count <= total }
-  claim is_accurate(result, counts, size, total)
-  claim 0 <= result <= counts.count(count => count > 0) * chance.certain
-  claim if size == total { result == counts.count(count => count > 0) * chance.certain }
-
-  misses = miss_table.up_to(counts.max() else 0, size, total, species: counts.size)
-  var expected: i128 = 0
-  for at, count in counts {
-    invariant 0 <= expected <= counts[..at].count(each => each > 0) * chance.certain
-
-    expected += misses?.of_appearing(count) else series.of_appearing(count, size, total)
-  }
-
-  expected
 }

@@ -1,8 +1,7 @@
 // The standard deviation of the number of species, over all samples of one size.
 import big { Integer }
 import ./chance { Count, certain, draws, max_species }
-import ./miss_table
-import ./series_variance
+import ./method
 import ./variance { exact_variance, is_variance }
 
 part proofs/roots
@@ -43,28 +42,11 @@ pub fn deviation(counts: [Count], size: Count, total: Count) -> Deviation {
   // All these samples hold the same number of species, and no rounding error should hide that.
   if size == 1 or size == total { return Deviation.units(0) }
 
-  squared = variance(observed, size, total)
+  squared = method.variance(observed, size, total)
   proof variance_fits(squared.value(), observed, size, total)
   root = rounded_root(squared)
   proof root_is_fair(root.units, squared.value(), counts, size, total)
   root
-}
-
-fn variance(counts: [Count], size: Count, total: Count) -> Integer {
-  proved require size <= total and counts.sum() <= total and counts.size <= max_species
-  proved require every count in counts { 1 <= count <= total }
-  claim is_variance(result.value(), counts, size, total)
-
-  // A table has to reach the individuals of any two species together.
-  largest = counts.max() else 0
-  reach = largest + min(largest, total - largest)
-  if miss_table.up_to(reach, size, total, species: counts.size) is some(chances) {
-    sorted = counts.sorted()
-    proof variance.order_is_ignored(counts, sorted, size, total)
-    if chances.is_quick_for_pairs(sorted) { return chances.variance(sorted) }
-  }
-
-  series_variance.of(counts, size, total)
 }
 
 fn rounded_root(squared: Integer) -> Deviation {

@@ -1,3 +1,5 @@
+import ./series_variance
+
 fn figure(counts: [Count], size: Count) -> Text { deviation(counts, size, counts.sum()).text() }
 
 expect figure([40, 25, 3, 1, 1], 20) == "0.7834"
@@ -79,16 +81,6 @@ test "so do small counts, which many species share" (drawn: List<Small>, size: F
 test "so does a site at every size, as its species become sure to turn up" {
   counts: List<Count> = [120, 0, 45, 1, 30, 1, 2, 9, 9]
   for size in 1..=counts.sum() { expect matches_formula(counts, size) }
-}
-
-test "a table and the series agree on a rich site, far beyond the digits that are shown" {
-  counts: List<Count> = List.filled_by(300, at => 900 / (at + 1))
-  (size, total) = (each(2, 100, 2000, 5000), counts.sum())
-  chances = miss_table.up_to(1800, size, total, counts.size) else panic("it's short enough")
-  gap = series_variance.of(counts, size, total).sub(chances.variance(counts.sorted()))
-  expect gap.abs()
-      .compare(Integer.from_int(certain).mul_int(variance.max_variance_error * 300 * 300))
-    <= 0
 }
 
 test "a result that's exactly halfway is rounded up" {

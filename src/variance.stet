@@ -20,7 +20,7 @@ pub spec fn exact_variance(counts: [Count], size: Int, total: Int) -> Int {
   exact_variance(earlier, size, total) + added_variance(last, earlier, size, total)
 }
 
-pub spec fn added_variance(count: Int, others: [Count], size: Int, total: Int) -> Int {
+spec fn added_variance(count: Int, others: [Count], size: Int, total: Int) -> Int {
   missing = draws(total - count, size)
   missing * (draws(total, size) - missing)
     + 2 * others.sum(other => covariance(count, other, size, total))

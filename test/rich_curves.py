@@ -41,7 +41,7 @@ def model(counts, size):
     return len(counts) - mean, math.sqrt(max(mean + both - mean * mean, 0))
 
 
-# These digests are of the figures that the series in src/chance.stet and src/misses.stet give.
+# These digests are of the figures that the series in src/series.stet and src/series_variance.stet give.
 dna = [[(6000 + site) // rank for rank in range(1, 2001)] for site in range(40)]
 assert digest(curves(dna, 100, False)) == "d9fcd8c2bb8a948c6f08809711223d7a89397a150e8e67af8558fef5097d456f"
 assert digest(curves(dna, 100, True)) == "fe2b5d2e4aca1f0838f5e5d5c7f19f06cca9779bc141b7d2ee6a511a9c4c7d44"

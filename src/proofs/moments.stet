@@ -38,20 +38,14 @@ proof fn square_is_near(mean: Int, missed: Int, species: Int, all: Int) {
   mul_monotonic(gap, error * species * all, 2 * unit * species * all)
 }
 
-proof fn moments_are_near(
-  squared: Int,
-  mean: Int,
-  pairs: Int,
-  counts: [Count],
-  chances: MissTable,
-) {
-  spec (size, total, species) = (chances.size, chances.total, counts.size)
+proof fn moments_are_near(squared: Int, mean: Int, pairs: Int, counts: [Count], misses: MissTable) {
+  spec (size, total, species) = (misses.size, misses.total, counts.size)
   spec lost = species * species * max_miss_error
   spec fine = (pairs + mean + lost) * unit - mean * mean
 
   require counts.sum() <= total, mean >= 0
-  require chances.is_mean(mean, misses_of(counts, size, total), species)
-  require chances.is_mean(pairs, pairs_missed(counts, size, total), species * (species - 1))
+  require misses.is_mean(mean, misses_of(counts, size, total), species)
+  require misses.is_mean(pairs, pairs_missed(counts, size, total), species * (species - 1))
   require (squared - 1) * fineness * fineness < fine <= squared * fineness * fineness
 
   claim variance.is_variance(squared, counts, size, total)

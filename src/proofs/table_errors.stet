@@ -52,41 +52,41 @@ spec fn pair_sum(entries: [Miss], counts: [Count]) -> Int {
   pair_sum(entries, earlier) + 2 * entry_sum(entries, earlier, last)
 }
 
-proof fn entry_sum_is_close(chances: MissTable, counts: [Count], added: Int) {
-  spec sum = entry_sum(chances.entries, counts, added)
-  spec exact = misses_of(counts, chances.size, chances.total - added)
+proof fn entry_sum_is_close(misses: MissTable, counts: [Count], added: Int) {
+  spec sum = entry_sum(misses.entries, counts, added)
+  spec exact = misses_of(counts, misses.size, misses.total - added)
 
-  require added >= 0, every count in counts { added + count <= chances.reach }
+  require added >= 0, every count in counts { added + count <= misses.reach }
 
-  claim chances.is_mean(sum, exact, counts.size)
+  claim misses.is_mean(sum, exact, counts.size)
 
   decreases counts.size
 
   if counts.last() is some(last) {
-    entry_sum_is_close(chances, counts[..counts.size - 1], added)
+    entry_sum_is_close(misses, counts[..counts.size - 1], added)
     prove is_close(
-      entry(chances.entries, added + last),
+      entry(misses.entries, added + last),
       added + last,
-      chances.size,
-      chances.total,
+      misses.size,
+      misses.total,
       max_miss_error,
     )
   }
 }
 
-proof fn pair_sum_is_close(chances: MissTable, counts: [Count]) {
-  require chances.covers_pairs(counts)
-  claim chances.is_mean(
-    pair_sum(chances.entries, counts),
-    pairs_missed(counts, chances.size, chances.total),
+proof fn pair_sum_is_close(misses: MissTable, counts: [Count]) {
+  require misses.covers_pairs(counts)
+  claim misses.is_mean(
+    pair_sum(misses.entries, counts),
+    pairs_missed(counts, misses.size, misses.total),
     counts.size * (counts.size - 1),
   )
   decreases counts.size
 
   if counts.last() is some(last) {
     earlier = counts[..counts.size - 1]
-    pair_sum_is_close(chances, earlier)
-    entry_sum_is_close(chances, earlier, last)
+    pair_sum_is_close(misses, earlier)
+    entry_sum_is_close(misses, earlier, last)
   }
 }
 
