@@ -1,6 +1,7 @@
 // Rarefaction curves: each site's result at a rising series of sample sizes.
 import ./chance { Count }
-import ./rarefaction { Refusal, Request, Row }
+import ./positive { Positive }
+import ./rarefaction { Refusal, Row }
 import ./survey { Site }
 
 pub const max_lines = 10_000
@@ -11,14 +12,15 @@ pub data Point { size: Count, row: Row }
 // `compared` is the site's row at the size that all the sites share, which ranks the curves.
 pub data Curve { compared: Row, points: List<Point> }
 
-pub fn draw(sites: [Site], requested: Request?, step: Request, with_sd: Bool) -> List<Curve> {
-  spec every_nth = step.size.value()
-
+pub fn draw(sites: [Site], requested: Positive?, step: Positive, with_sd: Bool) -> List<Curve> {
   // What the table refuses is refused in the same way. Otherwise only a long curve is.
   claim if rarefaction.sample_size(sites, requested) fails refusal { fails refusal }
-  claim if rarefaction.sample_size(sites, requested) returns common {
-    if sites.first_where(site => is_too_long(every_nth, common, end_of(site, requested, common)))
-        is some(first) {
+  claim if rarefaction.sample_size(sites, requested) returns shared_size {
+    first_too_long = sites.first_where(site => {
+      is_too_long(step.value(), shared_size, end_of(site, requested, shared_size))
+    })
+
+    if first_too_long is some(first) {
       fails Refusal.long_curve(name) and name == first.name
     } else {
       succeeds
@@ -26,14 +28,14 @@ pub fn draw(sites: [Site], requested: Request?, step: Request, with_sd: Bool) ->
   }
 
   claim if succeeds { result.size == sites.size }
-  claim if succeeds and rarefaction.sample_size(sites, requested) returns common {
+  claim if succeeds and rarefaction.sample_size(sites, requested) returns shared_size {
     every at, site in sites {
-      result[at].compared == rarefaction.row_for(site, common, with_sd: false)
+      result[at].compared == rarefaction.row_for(site, shared_size, with_sd: false)
         and are_sizes(
           result[at].points.map(point => point.size),
-          every_nth,
-          common,
-          if requested is some(request) { request.size.value() } else { site.total },
+          step.value(),
+          shared_size,
+          if requested is some(request) { request.value() } else { site.total },
         )
     }
   }
@@ -50,20 +52,20 @@ pub fn draw(sites: [Site], requested: Request?, step: Request, with_sd: Bool) ->
   shared_size = rarefaction.sample_size(sites, requested)
 
   // No total is above the largest Int, so any longer step gives the same sizes as that one.
-  stride = step.size.to_int() else Int.max_value()
+  capped_step = step.to_int() else Int.max_value()
   for at, site in sites {
     invariant every earlier in sites[..at] {
       end = end_of(earlier, requested, shared_size)
-      end / stride <= max_lines and not is_too_long(every_nth, shared_size, end)
+      end / capped_step <= max_lines and not is_too_long(step.value(), shared_size, end)
     }
 
     end = end_of(site, requested, shared_size)
-    proof lines_are_counted(every_nth, shared_size, end, end)
-    if line_count(stride, shared_size, end) > max_lines { fail Refusal.long_curve(site.name) }
+    proof lines_are_counted(step.value(), shared_size, end, end)
+    if line_count(capped_step, shared_size, end) > max_lines { fail Refusal.long_curve(site.name) }
   }
 
   sites.map(site => {
-    curve_for(site, stride, shared_size, end_of(site, requested, shared_size), with_sd)
+    curve_for(site, capped_step, shared_size, end_of(site, requested, shared_size), with_sd)
   })
 }
 
@@ -103,7 +105,7 @@ proof fn lines_are_counted(step: Int, shared_size: Int, end: Int, last: Int) {
   if last > 0 { lines_are_counted(step, shared_size, end, last - 1) }
 }
 
-fn end_of(site: Site, requested: Request?, shared_size: Count) -> Count {
+fn end_of(site: Site, requested: Positive?, shared_size: Count) -> Count {
   if requested is none { site.total } else { shared_size }
 }
 

@@ -6,6 +6,7 @@ import io
 import system
 import unix { Stderr }
 import ./curves
+import ./positive { Positive }
 import ./rarefaction
 import ./records
 import ./report
@@ -16,10 +17,10 @@ import ./survey { Site }
 // FILE, or else standard input, is CSV with the columns site, species and count.
 data Options {
   file: cli.FileOrDash?,
-  size: rarefaction.Request?,  // individuals in each sample (default: the smallest site's total)
-  min_total: rarefaction.Request?,  // leave out every site that has fewer than N individuals
-  curve: rarefaction.Request?,  // print each site's curve as CSV, at every multiple of STEP
-  sd: Bool,  // add the standard deviation of the species among samples of each size
+  size: Positive?,       // individuals in each sample (default: the smallest site's total)
+  min_total: Positive?,  // leave out every site that has fewer than N individuals
+  curve: Positive?,      // print each site's curve as CSV, at every multiple of STEP
+  sd: Bool,              // add the standard deviation of the species among samples of each size
 }
 
 Options is cli.Cli {

@@ -1,30 +1,14 @@
 // Compares sites by the number of species to expect in samples of one size.
-import big
 import ./chance { Count }
 import ./method
+import ./positive { Positive }
 import ./spread { Deviation }
 import ./survey { Site }
-
-// A sample size, the step between a curve's sizes, or the least total that a site may have. It has
-// no upper limit, so that even a request that no site could meet gets its site named.
-pub type Request { pub readonly size: big.Integer }
-  claim @size.value() >= 1
-
-pub Request is Shown, FromText {
-  misfit = "must be a whole number, and at least 1"
-
-  fn text(self) -> Text { @size.decimal() }
-
-  fn read(text: Str) -> Request? {
-    size = try big.Integer.parse_decimal(text, max_digits: text.size)
-    if size.compare(big.Integer.from_int(1)) >= 0 { Request { size } } else { none }
-  }
-}
 
 pub type Refusal =
   | no_sites
   | empty_site(name: Text)
-  | too_large(requested: Request, name: Text, total: Count)
+  | too_large(requested: Positive, name: Text, total: Count)
   | long_curve(name: Text)
   | all_left_out(largest: Text, total: Count)
 
@@ -41,7 +25,7 @@ pub data Row {
 
 pub data Comparison { size: Count, rows: List<Row> }
 
-pub fn compare(sites: [Site], requested: Request?, with_sd: Bool = false) -> Comparison {
+pub fn compare(sites: [Site], requested: Positive?, with_sd: Bool = false) -> Comparison {
   claim never panics except ["deep recursion"]
   claim if sample_size(sites, requested) fails refusal { fails refusal } else { succeeds }
   claim if succeeds { result.size == sample_size(sites, requested) }
@@ -58,8 +42,8 @@ pub fn compare(sites: [Site], requested: Request?, with_sd: Bool = false) -> Com
   Comparison { size, rows: sites.map(site => row_for(site, size, with_sd)) }
 }
 
-pub fn sample_size(sites: [Site], requested: Request?) -> Count {
-  spec least = if requested is some(request) { request.size.value() } else { 1 }
+pub fn sample_size(sites: [Site], requested: Positive?) -> Count {
+  spec least = if requested is some(request) { request.value() } else { 1 }
   claim fails == (sites.is_empty() or sites.any(site => site.total < least))
   claim if succeeds { result >= 1 and sites.all(site => result <= site.total) }
   claim if succeeds {
@@ -69,7 +53,7 @@ pub fn sample_size(sites: [Site], requested: Request?) -> Count {
   claim if requested is not none and sites.all(site => site.total > 0) and not sites.is_empty() {
     succeeds
       or fails Refusal.too_large(asked, name, total)
-        and asked.size.value() == least
+        and asked.value() == least
         and sites.any(site => site.name == name and site.total == total)
         and sites.all(site => total <= site.total)
   }
@@ -83,7 +67,7 @@ pub fn sample_size(sites: [Site], requested: Request?) -> Count {
   if smallest.total == 0 { fail Refusal.empty_site(smallest.name) }
 
   request = requested else return smallest.total
-  if request.size.to_int() is some(size) and size <= smallest.total { return size }
+  if request.to_int() is some(size) and size <= smallest.total { return size }
   fail Refusal.too_large(request, smallest.name, smallest.total)
 }
 

@@ -9,7 +9,7 @@ fn sites_of(sites: [(Str, List<Count>)]) -> List<Site> {
   survey.sites.values()
 }
 
-fn request(size: Int) -> Request { Request.read("{size}") else panic("it's at least 1") }
+fn request(size: Int) -> Positive { Positive.read("{size}") else panic("it's at least 1") }
 
 test "the size defaults to the smallest total, where that site gets its observed count" {
   comparison = compare(sites_of([("Wood", [3, 1]), ("Marsh", [1, 0, 1])]), none)

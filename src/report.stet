@@ -3,7 +3,8 @@
 import unicode
 import ./chance
 import ./curves { Curve, Point }
-import ./rarefaction { Comparison, Refusal, Request, Row }
+import ./positive { Positive }
+import ./rarefaction { Comparison, Refusal, Row }
 import ./records { Problem, Record }
 import ./survey { Site }
 

@@ -1,12 +1,13 @@
 // Leaves out the sites that have too few individuals to be worth comparing.
-import ./rarefaction { Refusal, Request }
+import ./positive { Positive }
+import ./rarefaction { Refusal }
 import ./survey { Site }
 
 // Both lists are in the order of the records.
 pub data Selection { remaining: List<Site>, left_out: List<Site> }
 
-pub fn select(take sites: List<Site>, min_total: Request?) -> Selection {
-  spec least = if min_total is some(request) { request.size.value() } else { 0 }
+pub fn select(take sites: List<Site>, min_total: Positive?) -> Selection {
+  spec least = if min_total is some(minimum) { minimum.value() } else { 0 }
 
   // The sites that reach the minimum remain, in order and untouched, and the rest are left out.
   claim if succeeds {
@@ -40,9 +41,8 @@ pub fn select(take sites: List<Site>, min_total: Request?) -> Selection {
   Selection { remaining: sites, left_out }
 }
 
-// A minimum that doesn't fit in an Int is above every total.
-fn has_enough(site: Site, minimum: Request) -> Bool {
-  claim result == (site.total >= minimum.size.value())
+fn has_enough(site: Site, minimum: Positive) -> Bool {
+  claim result == (site.total >= minimum.value())
 
-  minimum.size.to_int() is some(least) and site.total >= least
+  minimum.to_int() is some(least) and site.total >= least
 }

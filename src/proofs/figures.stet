@@ -2,7 +2,7 @@ part of report
 
 // What a shown figure promises. The limits are written out, as in README.md, so that a change to
 // the constants in chance.stet can't loosen them.
-pub proof fn figures_are_accurate(sites: [Site], requested: Request?, with_sd: Bool) {
+pub proof fn figures_are_accurate(sites: [Site], requested: Positive?, with_sd: Bool) {
   claim if rarefaction.compare(sites, requested, with_sd) returns comparison {
     every at, site in sites {
       is_fair_figure(rounded(comparison.rows[at]).units, site, comparison.size)
