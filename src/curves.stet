@@ -6,6 +6,9 @@ import ./survey { Site }
 
 pub const max_lines = 10_000
 
+// The failure for a site whose curve would have more than `max_lines`.
+pub data TooLong { name: Text }
+
 // `row` is what the table would show for the site at this size.
 pub data Point { size: Count, row: Row }
 
@@ -14,14 +17,14 @@ pub data Curve { compared: Row, points: List<Point> }
 
 pub fn draw(sites: [Site], requested: Positive?, step: Positive, with_sd: Bool) -> List<Curve> {
   // What the table refuses is refused in the same way. Otherwise only a long curve is.
-  claim if rarefaction.sample_size(sites, requested) fails refusal { fails refusal }
+  claim if rarefaction.sample_size(sites, requested) fails refusal { fails Refusal(refusal) }
   claim if rarefaction.sample_size(sites, requested) returns shared_size {
     first_too_long = sites.first_where(site => {
       is_too_long(step.value(), shared_size, end_of(site, requested, shared_size))
     })
 
     if first_too_long is some(first) {
-      fails Refusal.long_curve(name) and name == first.name
+      fails TooLong { name } and name == first.name
     } else {
       succeeds
     }
@@ -61,7 +64,7 @@ pub fn draw(sites: [Site], requested: Positive?, step: Positive, with_sd: Bool) 
 
     end = end_of(site, requested, shared_size)
     proof lines_are_counted(step.value(), shared_size, end, end)
-    if line_count(capped_step, shared_size, end) > max_lines { fail Refusal.long_curve(site.name) }
+    if line_count(capped_step, shared_size, end) > max_lines { fail TooLong { name: site.name } }
   }
 
   sites.map(site => {

@@ -47,7 +47,8 @@ fn results(sites: [Site], options: Options) -> Text {
   } else if rarefaction.compare(sites, options.size, options.sd) returns comparison {
     succeeds and result == report.results(comparison)
   } else {
-    rarefaction.compare(sites, options.size, options.sd) fails refusal and fails refusal
+    rarefaction.compare(sites, options.size, options.sd) fails refusal
+      and fails rarefaction.Refusal(refusal)
   }
 
   step =
@@ -135,12 +136,16 @@ fn main() -> u8 {
 
   // A refusal is explained.
   claim if records.read failed _ or selection.select failed _ or results failed _ { result == 1 }
-  claim after selection.select(_, _) failed refusal {
+  claim after selection.select(_, _) failed largest {
+    any stop(_, message) returned _ { message == report.explain_all_left_out(largest) }
+  }
+
+  claim after results(_, _) failed rarefaction.Refusal(refusal) {
     any stop(_, message) returned _ { message == report.explain_refusal(refusal) }
   }
 
-  claim after results(_, _) failed refusal {
-    any stop(_, message) returned _ { message == report.explain_refusal(refusal) }
+  claim after results(_, _) failed curves.TooLong(curve) {
+    any stop(_, message) returned _ { message == report.explain_too_long(curve) }
   }
 
   claim after records.read(_) failed invalid {
@@ -155,11 +160,14 @@ fn main() -> u8 {
   }
 
   selected = selection.select(survey.sites.values(), options.min_total) catch e {
-    return stop(1, report.explain_refusal(e))
+    return stop(1, report.explain_all_left_out(e))
   }
 
   output = results(selected.remaining, options) catch e {
-    return stop(1, report.explain_refusal(e))
+    return match e {
+      rarefaction.Refusal(refusal) => stop(1, report.explain_refusal(refusal))
+      curves.TooLong(curve) => stop(1, report.explain_too_long(curve))
+    }
   }
 
   // This comes first, so that nobody gets even a part of the results without it.

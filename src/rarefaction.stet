@@ -5,12 +5,11 @@ import ./positive { Positive }
 import ./spread { Deviation }
 import ./survey { Site }
 
+// Why there's no size to compare the sites at.
 pub type Refusal =
   | no_sites
   | empty_site(name: Text)
   | too_large(requested: Positive, name: Text, total: Count)
-  | long_curve(name: Text)
-  | all_left_out(largest: Text, total: Count)
 
 // This is in units of 10^-18 species, like a Chance. No list has room for more than 2^48 species.
 pub type Expected = i128 where 0 <= it <= (1 << 48) * chance.certain

@@ -2,10 +2,11 @@
 // and the reasons for giving no results.
 import unicode
 import ./chance
-import ./curves { Curve, Point }
+import ./curves { Curve, Point, TooLong }
 import ./positive { Positive }
 import ./rarefaction { Comparison, Refusal, Row }
 import ./records { Problem, Record }
+import ./selection { AllLeftOut }
 import ./survey { Site }
 
 part proofs/figures
@@ -124,14 +125,15 @@ pub fn explain_left_out(site: Site) -> Text {
   "left out site \"{site.name}\" ({individuals(site.total)})"
 }
 
-pub fn explain_refusal(refusal: Refusal) -> Text {
-  claim if refusal is :empty_site(name) | :too_large(_, name, _) | :long_curve(name) {
-    result.contains(name)
-  }
+pub fn explain_all_left_out(largest: AllLeftOut) -> Text {
+  claim result.contains(largest.name) and result.ends_with(counted(largest.total))
 
-  claim if refusal is :all_left_out(name, total) {
-    result.contains(name) and result.ends_with(counted(total))
-  }
+  "--min-total leaves out every site, since the largest, \"{largest.name}\", has only "
+    + individuals(largest.total)
+}
+
+pub fn explain_refusal(refusal: Refusal) -> Text {
+  claim if refusal is :empty_site(name) | :too_large(_, name, _) { result.contains(name) }
 
   match refusal {
     :no_sites => "there are no records to compare"
@@ -141,13 +143,14 @@ pub fn explain_refusal(refusal: Refusal) -> Text {
     :too_large(requested, name, total) =>
       "the records can't support a sample of {requested.text().with_commas()}, since the smallest "
         + "site, \"{name}\", has only {individuals(total)}"
-    :long_curve(name) =>
-      "the curve for site \"{name}\" would have more than {curves.max_lines.with_commas()} lines. "
-        + "Choose a larger step"
-    :all_left_out(name, total) =>
-      "--min-total leaves out every site, since the largest, \"{name}\", has only "
-        + individuals(total)
   }
+}
+
+pub fn explain_too_long(curve: TooLong) -> Text {
+  claim result.contains(curve.name)
+
+  "the curve for site \"{curve.name}\" would have more than {curves.max_lines.with_commas()} "
+    + "lines. Choose a larger step"
 }
 
 pub fn explain_problem(problem: Problem) -> Text {

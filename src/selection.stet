@@ -1,10 +1,13 @@
 // Leaves out the sites that have too few individuals to be worth comparing.
+import ./chance { Count }
 import ./positive { Positive }
-import ./rarefaction { Refusal }
 import ./survey { Site }
 
 // Both lists are in the order of the records.
 pub data Selection { remaining: List<Site>, left_out: List<Site> }
+
+// The failure for a minimum that no site reaches. It gives the largest site.
+pub data AllLeftOut { name: Text, total: Count }
 
 pub fn select(take sites: List<Site>, min_total: Positive?) -> Selection {
   spec least = if min_total is some(minimum) { minimum.value() } else { 0 }
@@ -26,14 +29,14 @@ pub fn select(take sites: List<Site>, min_total: Positive?) -> Selection {
 
   claim fails == (not (old sites).is_empty() and (old sites).all(site => site.total < least))
   claim succeeds
-    or fails Refusal.all_left_out(name, total)
+    or fails AllLeftOut { name, total }
       and (old sites).all(site => site.total <= total)
       and (old sites).first_where(site => site.total == total) is some(first)
       and first.name == name
 
   minimum = min_total else return Selection { remaining: sites, left_out: [] }
   if sites.max_by(site => site.total) is some(largest) and not has_enough(largest, minimum) {
-    fail Refusal.all_left_out(largest.name, largest.total)
+    fail AllLeftOut { name: largest.name, total: largest.total }
   }
 
   left_out = sites.filter(site => not has_enough(site, minimum))
