@@ -40,20 +40,22 @@ fn results(sites: [Site], options: Options) -> Text {
   // The output is the table or the curves that were asked for, and it's refused just when they are.
   claim if options.curve is some(step) {
     if curves.draw(sites, options.size, step, options.sd) returns drawn {
-      succeeds and result == report.curves_as_csv(drawn)
+      succeeds and result == report.curves_as_csv(drawn, options.sd)
     } else {
       curves.draw(sites, options.size, step, options.sd) fails refusal and fails refusal
     }
   } else if rarefaction.compare(sites, options.size, options.sd) returns comparison {
-    succeeds and result == report.results(comparison)
+    succeeds and result == report.comparison_as_table(comparison, options.sd)
   } else {
     rarefaction.compare(sites, options.size, options.sd) fails refusal
       and fails rarefaction.Refusal(refusal)
   }
 
-  step =
-    options.curve else return report.results(rarefaction.compare(sites, options.size, options.sd))
-  report.curves_as_csv(curves.draw(sites, options.size, step, options.sd))
+  if options.curve is some(step) {
+    report.curves_as_csv(curves.draw(sites, options.size, step, options.sd), options.sd)
+  } else {
+    report.comparison_as_table(rarefaction.compare(sites, options.size, options.sd), options.sd)
+  }
 }
 
 // Any control characters in the message are escaped.

@@ -15,28 +15,27 @@ type Richness = Decimal(4)
 
 const alignments: List<unicode.Align> = [:left, :right, :right, :right, :right]
 
-pub fn results(comparison: Comparison) -> Text {
+pub fn comparison_as_table(comparison: Comparison, with_sd: Bool) -> Text {
   spec title = "Compared at a sample of " + counted(comparison.size)
-  claim result == title + "\n\n" + unicode.format_table(lines_for(comparison.rows), alignments)
+  claim result
+    == title + "\n\n" + unicode.format_table(lines_for(comparison.rows, with_sd), alignments)
 
-  grid = unicode.format_table(lines_for(comparison.rows), alignments)
+  grid = unicode.format_table(lines_for(comparison.rows, with_sd), alignments)
   "Compared at a sample of {individuals(comparison.size)}\n\n{grid}"
 }
 
-fn lines_for(rows: [Row]) -> List<List<Text>> {
+fn lines_for(rows: [Row], with_sd: Bool) -> List<List<Text>> {
   // Below the headings there's one line for each site, with that site's own figures.
   claim result.size == rows.size + 1
   claim result[0][..4] == ["Site", "Individuals", "Observed species", "Expected species"]
-  claim result[0][4..] == if rows.any(has_deviation) { ["Standard deviation"] } else { [] }
+  claim result[0][4..] == if with_sd { ["Standard deviation"] } else { [] }
   claim every at, row in ranked(rows) { shows(result[at + 1], row) }
 
   var lines: List<List<Text>> = [["Site", "Individuals", "Observed species", "Expected species"]]
-  if rows.any(has_deviation) { lines[0].push("Standard deviation") }
+  if with_sd { lines[0].push("Standard deviation") }
   for row in ranked(rows) { lines.push(cells_for(row)) }
   lines
 }
-
-fn has_deviation(row: Row) -> Bool { row.deviation is not none }
 
 fn cells_for(row: Row) -> List<Text> {
   claim shows(result, row)
@@ -53,7 +52,7 @@ fn cells_for(row: Row) -> List<Text> {
 }
 
 spec fn shows(line: [Text], row: Row) -> Bool {
-  line.size == (if has_deviation(row) { 5 } else { 4 })
+  line.size == (if row.deviation is not none { 5 } else { 4 })
     and line[0] == row.site
     and line[1] == decimal_with_commas(row.individuals)
     and line[2] == decimal_with_commas(row.observed)
@@ -61,36 +60,42 @@ spec fn shows(line: [Text], row: Row) -> Bool {
     and if row.deviation is some(deviation) { line[4] == deviation.text().with_commas() }
 }
 
-// The richest site comes first. Sites that show the same result keep their order, so that digits
-// nobody can see don't rank them.
-fn ranked(rows: [Row]) -> List<Row> {
-  claim is_permutation(result, rows)
-  claim every at in 1..result.size { rounded(result[at - 1]) >= rounded(result[at]) }
-  claim keeps_ties(result, rows, (a, b) => rounded(a) > rounded(b))
+// A site's row or its curve. Both are ranked by the figure that the table shows for that site.
+trait Ranked { richness(self) -> Richness }
 
-  rows.sorted_by(row => -rounded(row).units)
+Row is Ranked {
+  fn richness(self) -> Richness {
+    claim result == rounded(self)
+
+    rounded(self)
+  }
 }
 
-pub fn curves_as_csv(drawn: [Curve]) -> Text {
-  has_sd = drawn.any(curve => curve.points.any(point => has_deviation(point.row)))
-  var text: Text = if has_sd { "site,size,expected,sd\n" } else { "site,size,expected\n" }
-  for curve in ranked_curves(drawn) {
+Curve is Ranked {
+  fn richness(self) -> Richness {
+    claim result == rounded(@compared)
+
+    rounded(@compared)
+  }
+}
+
+// The richest site comes first. Sites that show the same result keep their order, so that digits
+// nobody can see don't rank them.
+fn ranked<T: Ranked + Copy>(sites: [T]) -> List<T> {
+  claim is_permutation(result, sites)
+  claim every at in 1..result.size { result[at - 1].richness() >= result[at].richness() }
+  claim keeps_ties(result, sites, (a, b) => a.richness() > b.richness())
+
+  sites.sorted_by(site => -site.richness().units)
+}
+
+pub fn curves_as_csv(drawn: [Curve], with_sd: Bool) -> Text {
+  var text: Text = if with_sd { "site,size,expected,sd\n" } else { "site,size,expected\n" }
+  for curve in ranked(drawn) {
     for point in curve.points { text.add(csv_line(point)) }
   }
 
   text
-}
-
-// This is the order of `ranked`, by the sites' rows in the table.
-fn ranked_curves(drawn: [Curve]) -> List<Curve> {
-  claim is_permutation(result, drawn)
-  claim every at in 1..result.size {
-    rounded(result[at - 1].compared) >= rounded(result[at].compared)
-  }
-
-  claim keeps_ties(result, drawn, (a, b) => rounded(a.compared) > rounded(b.compared))
-
-  drawn.sorted_by(curve => -rounded(curve.compared).units)
 }
 
 fn csv_line(point: Point) -> Text {

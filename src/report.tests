@@ -13,7 +13,7 @@ test "large figures get commas, and the columns widen to fit" {
       expected: 1234 * i128(chance.certain),
     },
   ]
-  expect results(Comparison { size: 2000, rows }) == """
+  expect comparison_as_table(Comparison { size: 2000, rows }, with_sd: false) == """
     Compared at a sample of 2,000 individuals
 
     Site                        Individuals  Observed species  Expected species
