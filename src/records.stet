@@ -3,6 +3,7 @@ import csv
 import system
 import unicode
 import ./chance { Count }
+import ./names
 import ./survey { Entry, Survey }
 
 part records_spec, proofs/rows
@@ -16,7 +17,7 @@ pub type Problem =
   | repeated_column(Column)
   | wrong_width(cells: Size, expected: Size)
   | blank(Column)
-  | missing_species
+  | species_is_na
   | uncounted(Record)
   | not_whole(Record)
   | too_many(site: Text)
@@ -76,8 +77,8 @@ fn columns_named(text: Str, separator: csv.Separator) -> Int {
   var reader = csv.reader(text, separator)
   while (reader.next() catch _ { false }) {
     if is_empty_row(reader.row) { continue }
-    names = reader.row.map(name => survey.name_key(name))
-    return Column.all.count(column => names.has(column.name))
+    headings = reader.row.map(name => names.key(name))
+    return Column.all.count(column => headings.has(column.name))
   }
 
   0
@@ -163,25 +164,25 @@ fn has_ditto_marks(row: [Text], separator: csv.Separator) -> Bool {
 
 // Whether a character can stand unseen beside a ditto mark, without ending its cell.
 fn is_padding(char: Char, separator: csv.Separator) -> Bool {
-  survey.is_blank_char(char) and char != Char(separator) and char is not '\r' | '\n'
+  names.is_blank_char(char) and char != Char(separator) and char is not '\r' | '\n'
 }
 
 fn Layout.new(header: [Text]) -> Layout {
   claim succeeds == is_header(header)
   claim if succeeds { result.header == header }
 
-  names = header.map(name => survey.name_key(name))
+  headings = header.map(name => names.key(name))
   Layout {
     header,
-    site: find_column(names, :site),
-    species: find_column(names, :species),
-    count: find_column(names, :count),
+    site: find_column(headings, :site),
+    species: find_column(headings, :species),
+    count: find_column(headings, :count),
   }
 }
 
-fn find_column(names: [Text], column: Column) -> Size {
-  if names.count(name => name == column.name) > 1 { fail Problem.repeated_column(column) }
-  names.find_where(name => name == column.name) else fail Problem.missing_column(column)
+fn find_column(headings: [Text], column: Column) -> Size {
+  if headings.count(heading => heading == column.name) > 1 { fail Problem.repeated_column(column) }
+  headings.find_where(heading => heading == column.name) else fail Problem.missing_column(column)
 }
 
 fn Layout.tally(self, row: [Text], edit found: Survey) {
@@ -218,7 +219,7 @@ fn Layout.record(self, row: [Text]) -> Record {
 
 fn add_record(edit found: Survey, record: Record) {
   spec count = value_of_digits(record.count, 10)
-  spec total = survey.total_in(old found.entries, survey.name_key(record.site)) + count
+  spec total = survey.total_in(old found.entries, names.key(record.site)) + count
   claim succeeds == (has_names(record) and is_number(record.count) and total <= Int.max_value())
   claim if succeeds {
     found.entries
@@ -228,9 +229,9 @@ fn add_record(edit found: Survey, record: Record) {
   claim if fails { identical(found, old found) }
   claim if has_names(record) and is_mark(record.count) { fails Problem.uncounted(record) }
 
-  if survey.is_blank(record.site) { fail Problem.blank(:site) }
-  if survey.is_blank(record.species) { fail Problem.blank(:species) }
-  if record.species == "NA" { fail Problem.missing_species }  // R writes this for a missing value.
+  if names.is_blank(record.site) { fail Problem.blank(:site) }
+  if names.is_blank(record.species) { fail Problem.blank(:species) }
+  if names.is_na(record.species) { fail Problem.species_is_na }
   parsed = parse_count(record)
   found.add(record.site, record.species, parsed) catch _ { fail Problem.too_many(record.site) }
 }

@@ -1,8 +1,10 @@
-fn summary(text: Str) -> List<Text> {
+import ./characters { char_at, chars_in, invisible_ranges, space_ranges }
+
+pub fn summary(text: Str) -> List<Text> {
   read(text).sites.values().map(site => "{site.name}: {site.counts.values()}")
 }
 
-fn problem_in(rows: Str) -> Invalid? {
+pub fn problem_in(rows: Str) -> Invalid? {
   _ = read("site,species,count\n{rows}") catch invalid { return invalid }
   none
 }
@@ -31,134 +33,6 @@ test "a line of spaces or an odd heading doesn't hide the separator" {
   expect summary("site,species,count,a;b;c;d;e\nWood,wren,3,x;y\n") == ["Wood: [3]"]
 }
 
-test "an invisible character doesn't make another site or species" {
-  rows = "Wood,wren,10\nWood\u{200e},jay,1\nWood,wren\u{200b},2\n\u{feff}Wood,j\u{ad}ay,3\n"
-  expect summary("site,species,count\n{rows}") == ["Wood: [12, 4]"]
-}
-
-test "a name that can't be seen is blank" {
-  expect problem_in("\u{200b},wren,1\n") == Invalid { line: 2, problem: :blank(:site) }
-  expect problem_in("Wood,\u{200b} \u{200e},1\n") == Invalid { line: 2, problem: :blank(:species) }
-}
-
-// The control characters that aren't spaces, and then Unicode's Default_Ignorable_Code_Point
-// property. They're written out so as not to share the code's tables.
-const invisible_ranges: List<(u32, u32)> = [
-  (0x0, 0x8),
-  (0xe, 0x1f),
-  (0x7f, 0x84),
-  (0x86, 0x9f),
-  (0xad, 0xad),
-  (0x34f, 0x34f),
-  (0x61c, 0x61c),
-  (0x115f, 0x1160),
-  (0x17b4, 0x17b5),
-  (0x180b, 0x180f),
-  (0x200b, 0x200f),
-  (0x202a, 0x202e),
-  (0x2060, 0x206f),
-  (0x3164, 0x3164),
-  (0xfe00, 0xfe0f),
-  (0xfeff, 0xfeff),
-  (0xffa0, 0xffa0),
-  (0xfff0, 0xfff8),
-  (0x1bca0, 0x1bca3),
-  (0x1d173, 0x1d17a),
-  (0xe0000, 0xe0fff),
-]
-
-fn chars_in(ranges: [(u32, u32)]) -> List<Char> {
-  var chars = List<Char>()
-  for (first, last) in ranges {
-    for code in first..=last { chars.push(Char.of(code) else panic("it's no surrogate")) }
-  }
-
-  chars
-}
-
-fn char_at(ranges: [(u32, u32)], range: u8, offset: u16) -> Char {
-  (first, last) = ranges[Int(range) % ranges.size]
-  Char.of(first + offset % (last - first + 1)) else panic("it's no surrogate")
-}
-
-data Speck { range: u8, offset: u16, position: u8 }
-
-fn with_specks(name: Str, specks: [Speck]) -> Text {
-  var chars = name.char_list()
-  for speck in specks {
-    unseen = char_at(invisible_ranges, speck.range, speck.offset)
-    chars.insert(Int(speck.position) % (chars.size + 1), unseen)
-  }
-
-  chars.map(char => "{char}").join("")
-}
-
-test "no invisible character changes what a name means, wherever it is" (specks: List<Speck>) {
-  header = Column.all.map(column => with_specks(column.name, specks)).join(",")
-  (site, species) = (with_specks("Pre\u{301} bas", specks), with_specks("Parus  major", specks))
-  expect summary("{header}\nPr\u{e9} bas,Parus major,1\n{site},{species},2\n")
-    == ["Pr\u{e9} bas: [3]"]
-
-  blank = with_specks(" ", specks)
-  expect problem_in("{blank},wren,1\n") == Invalid { line: 2, problem: :blank(:site) }
-  expect problem_in("Wood,{blank},1\n") == Invalid { line: 2, problem: :blank(:species) }
-}
-
-test "each invisible character is ignored in matching, and kept in the name that's shown" {
-  for char in chars_in(invisible_ranges) {
-    expect summary("site,species,count\nWo{char}od,wren{char},1\nWood,wren,2\n")
-      == ["Wo{char}od: [3]"]
-    expect problem_in("Wood,{char},1\n") == Invalid { line: 2, problem: :blank(:species) }
-  }
-}
-
-test "a control character that's a space still parts two words" {
-  space = each("\t", "\n", "\u{b}", "\u{c}", "\r", "\u{85}")
-  expect summary("site,species,count\nWood,a b,1\nWood,\"a{space}b\",2\nWood,ab,4\n")
-    == ["Wood: [3, 4]"]
-}
-
-test "any other character that isn't a space is part of a name" (char: Char) {
-  is_invisible = invisible_ranges.any(((first, last)) => first <= Int(char) <= last)
-  if is_invisible or char.is_space() or char is '"' | ',' { return }
-  expect summary("site,species,count\nWood,ab,1\nWood,a{char}b,2\nWood,{char},3\n")
-    == ["Wood: [1, 2, 3]"]
-}
-
-// Each list is the spellings of one part of a name, with the plainest first.
-const spellings: List<List<Text>> = [
-  ["a", "A"],
-  ["'", "\u{2018}", "\u{2019}"],
-  ["-", "\u{2010}", "\u{2011}", "\u{2013}"],
-  [" ", "  ", "\u{a0}", "\t "],
-  ["\u{e9}", "e\u{301}", "\u{c9}", "E\u{301}"],
-]
-
-data Part { kind: u8, spelling: u8 }
-data Name { parts: List<Part>, specks: List<Speck> }
-data Sighting { site: Name, species: Name, count: u8 }
-
-fn written(name: Name, is_plain: Bool) -> Text {
-  parts = name.parts.map(part => {
-    choices = spellings[Int(part.kind) % spellings.size]
-    choices[if is_plain { 0 } else { Int(part.spelling) % choices.size }]
-  })
-
-  with_specks("x{parts.join("")}", if is_plain { [] } else { name.specks })
-}
-
-// The figures are worked out from these counts alone.
-fn counts_in(rows: [Text]) -> List<List<Count>> {
-  read("site,species,count\n{rows.join("")}").sites.values().map(site => site.counts.values())
-}
-
-test "respelling a name in any of the ways that match changes no count" (seen: List<Sighting>) {
-  plain = seen.map(row => "{written(row.site, true)},{written(row.species, true)},{row.count}\n")
-  mixed = seen.map(row => "{written(row.site, false)},{written(row.species, false)},{row.count}\n")
-  expect counts_in(plain + mixed) == counts_in(plain + plain)
-  expect counts_in(mixed + plain) == counts_in(plain + plain)
-}
-
 test "a header needs each column once" {
   expect read("site,taxon,count\n") fails Invalid { line: 1, problem: :missing_column(:species) }
   expect read("site,species,count,Count\n") fails Invalid {
@@ -185,25 +59,13 @@ test "a species marked present without a count stops the reading" {
     == Invalid { line: 4, problem: :uncounted(wren(mark)) }
 }
 
-test "so does a row that stops before its count" {
+test "a row that stops before its count lists a species without one" {
   expect problem_in("Wood,wren\n") == Invalid { line: 2, problem: :uncounted(wren("")) }
 }
 
 test "a count in another row doesn't excuse a mark" {
   expect problem_in("Wood,wren,4\nWood,wren,x\n")
     == Invalid { line: 3, problem: :uncounted(wren("x")) }
-}
-
-test "a species of NA is a missing name, whatever its spaces, its quotes and its count" {
-  species = each("NA", " NA\t", "\u{a0}NA", "\"NA\"", "\" NA\n\"")
-  count = each(",1", ",0", ",x", ",NA", ",2.5", ",", "")
-  expect problem_in("Wood,na,5\nWood,{species}{count}\n")
-    == Invalid { line: 3, problem: :missing_species }
-}
-
-test "a species that's only like NA is a name" {
-  species = each("Na", "nA", "na", "N A", "N/A", "NA 1", "NaN", "NA\u{200b}")
-  expect summary("site,species,count\nWood,wren,5\nWood,{species},1\n") == ["Wood: [5, 1]"]
 }
 
 test "a count is a whole number" {
@@ -311,21 +173,6 @@ test "a header is only blamed for a fault that it has" (
     expect read(text) fails Invalid { problem, .. } and faults.has(problem)
   }
 }
-
-// Unicode's White_Space property, but for the line feed and the carriage return.
-const space_ranges: List<(u32, u32)> = [
-  (0x20, 0x20),
-  (0x9, 0x9),
-  (0xb, 0xc),
-  (0x85, 0x85),
-  (0xa0, 0xa0),
-  (0x1680, 0x1680),
-  (0x2000, 0x200a),
-  (0x2028, 0x2029),
-  (0x202f, 0x202f),
-  (0x205f, 0x205f),
-  (0x3000, 0x3000),
-]
 
 const unseen_ranges = space_ranges + invisible_ranges
 

@@ -4,13 +4,11 @@ part of records
 // `read`.
 
 spec fn is_header(header: [Text]) -> Bool {
-  every column: Column {
-    header.count(name => survey.name_key(name) == column.name) == 1
-  }
+  every column: Column { header.count(name => names.key(name) == column.name) == 1 }
 }
 
 spec fn position_of(header: [Text], column: Column) -> Int? {
-  header.find_where(name => survey.name_key(name) == column.name)
+  header.find_where(name => names.key(name) == column.name)
 }
 
 spec fn cell_of(header: [Text], row: [Text], column: Column) -> Str {
@@ -34,9 +32,7 @@ spec fn is_filled(row: [Text]) -> Bool {
 spec fn header_at(rows: [List<Text>]) -> Int? { rows.find_where(row => is_filled(row)) }
 
 spec fn has_names(record: Record) -> Bool {
-  not survey.is_blank(record.site)
-    and not survey.is_blank(record.species)
-    and record.species != "NA"
+  not names.is_blank(record.site) and not names.is_blank(record.species) and record.species != "NA"
 }
 
 spec fn is_good_row(header: [Text], row: [Text]) -> Bool {

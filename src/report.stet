@@ -176,7 +176,7 @@ pub fn explain_problem(problem: Problem) -> Text {
     :wrong_width(cells, expected) =>
       "the row has {cells.with_noun("cell", "cells")}, but the header has {expected}"
     :blank(column) => "the {column.name} is blank"
-    :missing_species =>
+    :species_is_na =>
       "the species is NA, which is taken for a missing name. Enter the species' name"
     :uncounted(record) => explain_uncounted(record)
     :not_whole(record) =>

@@ -1,8 +1,8 @@
 // The counts of individuals, by site and species.
-import unicode
 import ./chance { Count }
+import ./names
 
-// `counts` is keyed by each species' `name_key`.
+// `counts` is keyed by each species' `names.key`.
 pub type Site {
   pub readonly name: Text,
   pub readonly counts: Map<Text, Count> = Map(),
@@ -13,7 +13,7 @@ pub type Site {
 // One count that was added to a Survey, with its names as they were spelled.
 pub data Entry { site: Text, species: Text, count: Int }
 
-// `sites` is keyed by each site's `name_key`.
+// `sites` is keyed by each site's `names.key`.
 pub type Survey {
   pub readonly sites: Map<Text, Site> = Map(),
   pub readonly entries: ProofOnly<List<Entry>> = proof_only([]),
@@ -27,7 +27,7 @@ pub type Survey {
 
   // The sites are those that were mentioned, in that order, and as they were first spelled.
   claim @sites.values().map(site => site.name) == first_spellings(@entries)
-  claim every key, site in @sites { key == name_key(site.name) }
+  claim every key, site in @sites { key == names.key(site.name) }
   claim every site: Text { @sites.has(site) == mentions(@entries, site) }
 
 spec fn Survey.count_of(self, site_key: Str, species_key: Str) -> Int {
@@ -38,73 +38,40 @@ spec fn Survey.total_of(self, site_key: Str) -> Int { @sites.get(site_key)?.tota
 
 spec fn count_in(entries: [Entry], site_key: Str, species_key: Str) -> Int {
   entries.sum(entry => {
-    is_match = name_key(entry.site) == site_key and name_key(entry.species) == species_key
+    is_match = names.key(entry.site) == site_key and names.key(entry.species) == species_key
     if is_match { entry.count } else { 0 }
   })
 }
 
 pub spec fn total_in(entries: [Entry], site_key: Str) -> Int {
-  entries.sum(entry => if name_key(entry.site) == site_key { entry.count } else { 0 })
+  entries.sum(entry => if names.key(entry.site) == site_key { entry.count } else { 0 })
 }
 
 spec fn mentions(entries: [Entry], site_key: Str) -> Bool {
-  entries.any(entry => name_key(entry.site) == site_key)
+  entries.any(entry => names.key(entry.site) == site_key)
 }
 
 spec fn first_spellings(entries: [Entry]) -> [Text] {
   last = entries.last() else return []
   earlier = entries[..entries.size - 1]
-  first_spellings(earlier) + if mentions(earlier, name_key(last.site)) { [] } else { [last.site] }
+  first_spellings(earlier) + if mentions(earlier, names.key(last.site)) { [] } else { [last.site] }
 }
 
 // The failure for a site whose total doesn't fit in a Count.
 pub data TooMany {}
 
-// Names that differ only in case, spacing, invisible characters or how an accent, an apostrophe or
-// a hyphen was typed have the same key. Otherwise a slip of the keyboard, or a pasted name, would
-// add a species.
-pub fn name_key(name: Str) -> Text {
-  var visible = ""
-  for char in name.chars {
-    if not is_invisible(char) { visible.push_char(as_typed(char)) }
-  }
-
-  unicode.name_key(unicode.words(visible).join(" "))
-}
-
-// Word processors and typeset checklists put these in place of the keyboard's punctuation.
-table as_typed(char: Char) -> Char {
-  '\u{2018}' or '\u{2019}'               => '\''
-  '\u{2010}' or '\u{2011}' or '\u{2013}' => '-'
-  else                                   => char
-}
-
-pub fn is_blank(name: Str) -> Bool {
-  claim if name.is_empty() { result }
-
-  name.chars.all(is_blank_char)
-}
-
-pub fn is_blank_char(char: Char) -> Bool { char.is_space() or is_invisible(char) }
-
-// Some control characters, such as a tab, are spaces, and those still part two words.
-fn is_invisible(char: Char) -> Bool {
-  is_control = char is '\u{0}'..='\u{1f}' | '\u{7f}'..='\u{9f}'
-  if is_control { not char.is_space() } else { unicode.is_default_ignorable(char) }
-}
-
 pub fn Survey.new() -> Survey { Survey {} }
 
 pub fn Survey.add(edit self, site_name: Str, species: Str, count: Count) {
-  claim fails == (total_in(old @entries, name_key(site_name)) + count > Int.max_value())
+  claim fails == (total_in(old @entries, names.key(site_name)) + count > Int.max_value())
   claim if succeeds {
     @entries == old @entries + [Entry { site: site_name, species, count }]
   }
 
   claim if fails { identical(self, old self) }
 
-  edit site = @sites.get_or_insert_by(name_key(site_name), () => Site { name: site_name })
-  site.add(name_key(species), count)
+  edit site = @sites.get_or_insert_by(names.key(site_name), () => Site { name: site_name })
+  site.add(names.key(species), count)
   @entries = proof_only(@entries + [Entry { site: site_name, species, count }])
 }
 

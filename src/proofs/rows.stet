@@ -35,7 +35,7 @@ spec fn Sheet.has_read(self, rows: [List<Text>], separator: csv.Separator) -> Bo
 spec fn can_add(entries: [Entry], header: [Text], row: [Text]) -> Bool {
   entry = entry_of(header, row)
   is_good_row(header, row)
-    and survey.total_in(entries, survey.name_key(entry.site)) + entry.count <= Int.max_value()
+    and survey.total_in(entries, names.key(entry.site)) + entry.count <= Int.max_value()
 }
 
 proof fn entries_split(header: [Text], rows: [List<Text>], from: Int, at: Int, to: Int) {
@@ -80,7 +80,7 @@ proof fn one_more_row(rows: [List<Text>], at: Int, separator: csv.Separator) {
     if is_filled(row) {
       entry = entry_of(rows[top], row)
       prove entries_of(next) == entries_of(earlier) + [entry]
-      key = survey.name_key(entry.site)
+      key = names.key(entry.site)
       prove survey.total_in(entries_of(next), key)
         == survey.total_in(entries_of(earlier), key) + entry.count
     }
