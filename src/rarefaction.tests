@@ -1,3 +1,4 @@
+import ./exact { species_in_each_sample }
 import ./survey { Survey }
 
 fn sites_of(sites: [(Str, List<Count>)]) -> List<Site> {
@@ -35,26 +36,14 @@ test "there has to be something to sample" {
 
 type Species = wren | robin | owl | jay
 
-// This uses no formula: it looks at each sample that could be drawn, as the set bits of a number.
 test "the result is the average over every possible sample" (seen: List<Species>) {
   animals = seen.first_items(10)
   if animals.is_empty() { return }
   sites = sites_of([("Wood", Species.all.map(species => animals.count(each => each == species)))])
 
   for size in 1..=animals.size {
-    var samples = 0, species_found = 0
-    for bits in 0..(1 << animals.size) {
-      var sample = List<Species>()
-      for at, animal in animals {
-        if ((bits >> at) & 1) == 1 { sample.push(animal) }
-      }
-
-      if sample.size != size { continue }
-      samples += 1
-      species_found += Set.of(sample).size
-    }
-
-    average = i128(species_found) * chance.certain / samples
+    found = species_in_each_sample(animals, size)
+    average = i128(found.sum()) * chance.certain / found.size
     expect (compare(sites, request(size)).rows[0].expected - average).abs() <= 20
   }
 }

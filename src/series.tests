@@ -1,20 +1,11 @@
-import big
+import ./exact
 
-// Works out 1 - C(total - count, size) / C(total, size) as an exact fraction, one draw at a time,
-// and only then rounds it.
 fn exact_chance(count: Int, size: Int, total: Int) -> Int {
-  var misses = big.Integer.from_int(1), draws = big.Integer.from_int(1)
-  for drawn in 0..size {
-    misses = misses.mul_int(total - count - drawn)
-    draws = draws.mul_int(total - drawn)
-  }
-
-  rounded = draws.sub(misses).mul_int(certain).div_rounded(draws, :half_even)
-  rounded?.to_int() else panic("a chance is at most 1")
+  certain - Int(exact.miss(count, size, total, scale: certain, rounding: :half_even))
 }
 
 // Each of up to 170 terms is rounded by less than 1.
-fn is_close(chance: Int, exact: Int) -> Bool { (chance - exact).abs() <= 170 }
+fn is_close(chance: Int, expected: Int) -> Bool { (chance - expected).abs() <= 170 }
 
 expect of_appearing(1, 1, 2) == certain / 2
 expect of_appearing(2, 2, 5) == certain / 10 * 7
@@ -36,9 +27,9 @@ type Few = Int where 0 <= it <= 400
 test "any counts match the exact fraction" (few: Few, a: Count, b: Count) {
   (many, total) = (min(a, b), max(a, b))
   size = min(few, total)
-  exact = exact_chance(many, size, total)
-  expect is_close(of_appearing(many, size, total), exact)
-  expect is_close(of_appearing(size, many, total), exact)  // The formula is symmetric.
+  expected = exact_chance(many, size, total)
+  expect is_close(of_appearing(many, size, total), expected)
+  expect is_close(of_appearing(size, many, total), expected)  // The formula is symmetric.
 }
 
 test "the chance is right on both sides of sure_mean, where the terms are largest" {

@@ -1,24 +1,19 @@
-// The chance that a sample from the pool misses `count` individuals, worked out one draw at a time.
-// It's in units of 10^-24, so that its own rounding doesn't show.
-fn exact_miss(count: Int, size: Int, pool: Int) -> i128 {
-  var misses = Integer.from_int(certain).mul_int(1_000_000), all = Integer.from_int(1)
-  for drawn in 0..size {
-    misses = misses.mul_int(pool - count - drawn)
-    all = all.mul_int(pool - drawn)
-  }
+import ./exact
 
-  misses.div_rounded(all, :floor)?.to_i128() else panic("a chance is at most 1")
-}
+// The exact chances are in units of 10^-24, so that their own rounding doesn't show.
+const scale = i128(certain) * 1_000_000
 
 // Each of the two series is cut short by at most 1, and rounded by less than 1.
 fn matches_pairs(counts: [Count], size: Count, total: Count) -> Bool {
   for at, shift in shifts(counts, size, total) {
-    var exact: i128 = 0
+    var expected: i128 = 0
     for other in counts[..at] {
-      exact += exact_miss(other, size, total - counts[at]) - exact_miss(other, size, total)
+      expected += exact.miss(other, size, total - counts[at], scale)
+        - exact.miss(other, size, total, scale)
     }
 
-    if ((shift.to_i128() else return false) * 1_000_000 - exact).abs() > 4_000_000 { return false }
+    found = shift.to_i128() else return false
+    if (found * 1_000_000 - expected).abs() > 4_000_000 { return false }
   }
 
   true
@@ -41,7 +36,7 @@ test "every small case matches the sum over pairs" {
   }
 }
 
-test "so do large counts, up to those that a sample almost never misses" {
+test "large counts match the sum over pairs, up to those that a sample almost never misses" {
   total = each(1_000_000, Int.max_value())
   size = each(100, 500)
   counts: List<Count> = [1, 2, 7, 20, 41].map(mean => total / size * mean)

@@ -1,3 +1,4 @@
+import ./exact { species_in_each_sample, ways_to_draw }
 import ./series_variance
 
 fn figure(counts: [Count], size: Count) -> Text { deviation(counts, size, counts.sum()).text() }
@@ -15,31 +16,15 @@ fn is_root(shown: Deviation, top: Integer, bottom: Integer) -> Bool {
 
 type Species = wren | robin | owl | jay | coot
 
-// This uses no formula: it looks at each sample that could be drawn, as the set bits of a number.
 test "the result is the spread over every possible sample" (seen: List<Species>) {
   animals = seen.first_items(10)
   counts: List<Count> = Species.all.map(species => animals.count(each => each == species))
   for size in 1..=animals.size {
-    var found = List<Int>()
-    for bits in 0..(1 << animals.size) {
-      var sample = List<Species>()
-      for at, animal in animals {
-        if ((bits >> at) & 1) == 1 { sample.push(animal) }
-      }
-
-      if sample.size == size { found.push(Set.of(sample).size) }
-    }
-
+    found = species_in_each_sample(animals, size)
     top = Integer.from_int(found.size * found.sum(each => each * each) - found.sum() * found.sum())
     bottom = Integer.from_int(found.size * found.size)
     expect is_root(deviation(counts, size, animals.size), top, bottom)
   }
-}
-
-fn ways_to_draw(total: Int, size: Int) -> Integer {
-  var ways = Integer.from_int(1)
-  for drawn in 0..size { ways = ways.mul_int(total - drawn) }
-  ways
 }
 
 // The formula as it's published, pair by pair, in exact fractions.
@@ -73,12 +58,12 @@ test "any counts match the formula" (drawn: List<(Large, u8)>, size: Few) {
 
 type Small = Int where 0 <= it <= 8
 
-test "so do small counts, which many species share" (drawn: List<Small>, size: Few) {
+test "small counts that many species share match the formula" (drawn: List<Small>, size: Few) {
   counts: List<Count> = drawn.first_items(20).map(count => count)
   if counts.sum() > 0 { expect matches_formula(counts, min(size, counts.sum())) }
 }
 
-test "so does a site at every size, as its species become sure to turn up" {
+test "a site matches the formula at every size, as its species become sure to turn up" {
   counts: List<Count> = [120, 0, 45, 1, 30, 1, 2, 9, 9]
   for size in 1..=counts.sum() { expect matches_formula(counts, size) }
 }
