@@ -18,7 +18,10 @@ fn with_tool(scene: fn()) {
   scenarios.run(main, autostart: false, files: [("birds.csv", birds)], scene)
 }
 
-fn run_on(rows: Str) -> CommandResult { run_command("", input: "site,species,count\n{rows}") }
+// Runs the command on these rows, under the usual header.
+fn run_on(rows: Str, options: Str = "") -> CommandResult {
+  run_command(options, input: "site,species,count\n{rows}")
+}
 
 fn refusal(message: Str) -> CommandResult {
   CommandResult { exit_code: 1, stderr: "rarefy: {message}\n" }
@@ -59,10 +62,9 @@ test "a smaller size can be chosen, and a tie keeps the records' order" with sce
 
 // These are exactly 2.34375 and 1.09375.
 test "a result that's exactly halfway is rounded up" with scenarios {
-  records =
-    "site,species,count\nFen,a,31\nFen,b,1\nWood,a,2\nWood,b,9\nWood,c,8\nWood,d,12\nWood,e,3"
+  rows = "Fen,a,31\nFen,b,1\nWood,a,2\nWood,b,9\nWood,c,8\nWood,d,12\nWood,e,3"
   with_tool(() => {
-    expect run_command("-n 3", input: records).stdout == """
+    expect run_on(rows, "-n 3").stdout == """
       Compared at a sample of 3 individuals
 
       Site  Individuals  Observed species  Expected species
@@ -75,9 +77,9 @@ test "a result that's exactly halfway is rounded up" with scenarios {
 
 // Both are exactly 1.84375.
 test "sites that are equally rich get the same figure" with scenarios {
-  records = "site,species,count\nWood,a,3\nWood,b,27\nWood,c,36\nMarsh,a,1\nMarsh,b,15\nMarsh,c,16"
+  rows = "Wood,a,3\nWood,b,27\nWood,c,36\nMarsh,a,1\nMarsh,b,15\nMarsh,c,16"
   with_tool(() => {
-    expect run_command("-n 3", input: records).stdout == """
+    expect run_on(rows, "-n 3").stdout == """
       Compared at a sample of 3 individuals
 
       Site   Individuals  Observed species  Expected species
@@ -91,7 +93,7 @@ test "sites that are equally rich get the same figure" with scenarios {
 test "a tie at exactly halfway keeps the records' order, above a poorer site" with scenarios {
   rows = "Fen,a,31\nFen,b,1\nWood,a,3\nWood,b,27\nWood,c,36\nMarsh,a,1\nMarsh,b,15\nMarsh,c,16\n"
   with_tool(() => {
-    expect run_command("-n 3", input: "site,species,count\n{rows}") == CommandResult {
+    expect run_on(rows, "-n 3") == CommandResult {
       stdout: """
         Compared at a sample of 3 individuals
 
@@ -105,7 +107,7 @@ test "a tie at exactly halfway keeps the records' order, above a poorer site" wi
   })
 }
 
-test "a larger size is refused, with the smallest site named" with scenarios {
+test "a size above the smallest total is refused, with the smallest site named" with scenarios {
   (size, shown) =
     each(("21", "21"), ("71", "71"), ("10000000000000000000", "10,000,000,000,000,000,000"))
   with_tool(() => {
@@ -116,7 +118,7 @@ test "a larger size is refused, with the smallest site named" with scenarios {
   })
 }
 
-test "so is a size that doesn't fit in 128 bits" with scenarios {
+test "a size that doesn't fit in 128 bits is refused, with the smallest site named" with scenarios {
   with_tool(() => {
     expect run_command("-n 170141183460469231731687303715884105728 birds.csv") == refusal(
       "the records can't support a sample of 170,141,183,460,469,231,731,687,303,715,884,105,728, "
@@ -127,7 +129,8 @@ test "so is a size that doesn't fit in 128 bits" with scenarios {
 
 type Zeros = Int where 2 <= it <= 10_000
 
-test "so is a size of any length" (leading: u64, zeros: Zeros) with scenarios {
+test "a size of any length is refused, with the smallest site named" (leading: u64, zeros: Zeros)
+    with scenarios {
   size = "{max(leading, 1)}{"0".repeat(zeros)}"
   with_tool(() => {
     expect run_command("-n {size} birds.csv") == refusal(
@@ -167,7 +170,7 @@ test "a pair of ditto marks can't hide a row" with scenarios {
   })
 }
 
-test "nor can a pair with a no-break space, a tab or a zero-width space beside them"
+test "ditto marks beside a no-break space, a tab or a zero-width space can't hide a row"
     with scenarios {
   (options, records) = each(
     ("--min-total 5", "site,species,count\nWood,wren,10\nMarsh,\"\u{a0},2\nHeath,\",30\n"),
@@ -245,7 +248,7 @@ test "a site whose rows add up to more than the largest total is refused" with s
   })
 }
 
-test "other faults in the records are explained" with scenarios {
+test "records that are empty, malformed or not UTF-8 are explained" with scenarios {
   with_tool(() => {
     expect run_on("") == refusal("there are no records to compare")
     expect run_on("Wood,wren,4\nBare,wren,0\n") == refusal(
@@ -278,17 +281,16 @@ test "other faults in the records are explained" with scenarios {
 test "a control character doesn't make another site or species" with scenarios {
   rows = "Wood,wren,5\nWood,wren\u{7f},1\nWo\u{2}od,wr\u{0}en,1\nWood,\u{9d}jay,1\nWood,jay,2\n"
   with_tool(() => {
-    expect run_command("--sd", input: "site,species,count\n{rows}Marsh,coot,4\nMarsh,heron,1\n")
-      == CommandResult {
-        stdout: """
-          Compared at a sample of 5 individuals
+    expect run_on("{rows}Marsh,coot,4\nMarsh,heron,1\n", "--sd") == CommandResult {
+      stdout: """
+        Compared at a sample of 5 individuals
 
-          Site   Individuals  Observed species  Expected species  Standard deviation
-          Marsh            5                 2            2.0000              0.0000
-          Wood            10                 2            1.9167              0.2764
+        Site   Individuals  Observed species  Expected species  Standard deviation
+        Marsh            5                 2            2.0000              0.0000
+        Wood            10                 2            1.9167              0.2764
 
-          """,
-      }
+        """,
+    }
 
     expect run_on("Wood,wren,5\nWood,\u{7f},1\n") == refusal("line 3: the species is blank")
   })
@@ -338,7 +340,15 @@ test "a wrong command line or a missing file exits with 2" with scenarios {
       == CommandResult { exit_code: 2, stderr: "rarefy: \"x\": no such file or folder\n" }
     expect run_command("missing.csv")
       == CommandResult { exit_code: 2, stderr: "rarefy: \"missing.csv\": no such file or folder\n" }
-    expect run_command("--help").stdout.contains("usage")
+  })
+}
+
+test "the help gives the usage and every option" with scenarios {
+  with_tool(() => {
+    help = run_command("--help").stdout
+    for words in ["usage", "--size SIZE", "--min-total N", "--curve STEP", "--sd"] {
+      expect help.contains(words)
+    }
   })
 }
 
@@ -376,7 +386,7 @@ test "a step may be of any length" with scenarios {
   })
 }
 
-test "any other step is a wrong command line" with scenarios {
+test "a step that isn't a whole number of at least 1 is a wrong command line" with scenarios {
   with_tool(() => {
     for step in ["0", "-3", "2.5", "ten", "1e3", "5 --curve 6", ""] {
       run = run_command("birds.csv --curve {step}")
@@ -406,11 +416,11 @@ fn long_curve(site: Str) -> CommandResult {
 }
 
 test "the first site whose curve is too long is named" with scenarios {
-  records = "site,species,count\nPond,a,2\nPond,b,1\nLake,a,19999\nLake,b,1\nSea,a,50000\nSea,b,1\n"
+  rows = "Pond,a,2\nPond,b,1\nLake,a,19999\nLake,b,1\nSea,a,50000\nSea,b,1\n"
   with_tool(() => {
-    expect run_command("--curve 2", input: records) == long_curve("Lake")
-    expect run_command("--curve 3", input: records) == long_curve("Sea")
-    expect run_command("--curve 1 --size 3", input: records).stdout.lines().size == 10
+    expect run_on(rows, "--curve 2") == long_curve("Lake")
+    expect run_on(rows, "--curve 3") == long_curve("Sea")
+    expect run_on(rows, "--curve 1 --size 3").stdout.lines().size == 10
   })
 }
 
@@ -418,7 +428,7 @@ test "a curve may have 10,000 lines, counting its end and the shared size" with 
   (pond, lake, fits) =
     each((4, 20_000, true), (4, 20_001, false), (3, 19_998, true), (3, 19_999, false))
   with_tool(() => {
-    run = run_command("--curve 2", input: "site,species,count\nPond,a,{pond}\nLake,a,{lake}\n")
+    run = run_on("Pond,a,{pond}\nLake,a,{lake}\n", "--curve 2")
     expect if fits { run.stdout.count("Lake") == 10_000 } else { run == long_curve("Lake") }
   })
 }
@@ -428,14 +438,14 @@ test "what the table refuses is refused in the same way with an option" with sce
   with_tool(() => {
     expect run_command("{option} --size 25 birds.csv") == run_command("--size 25 birds.csv")
     for rows in ["", "Sea,cod,900000\nBare,wren,0\n", "Sea,cod,900000\nWood,owl,x\n"] {
-      expect run_command(option, input: "site,species,count\n{rows}") == run_on(rows)
+      expect run_on(rows, option) == run_on(rows)
     }
   })
 }
 
 test "an empty site stops the curves, and is named" with scenarios {
   with_tool(() => {
-    run = run_command("--curve 2", input: "site,species,count\nWood,wren,4\nBare,wren,0\n")
+    run = run_on("Wood,wren,4\nBare,wren,0\n", "--curve 2")
     expect run.exit_code == 1 and run.stdout == ""
     expect run.stderr.contains(`site "Bare" has no individuals`)
   })
@@ -516,7 +526,7 @@ test "the order of a site's species changes neither its curve nor its rank" with
   rows = "Pond,a,10\nMere,a,900\nMere,b,60\nMere,c,30\nMere,d,7\nMere,e,2\nMere,f,1\n"
     + "Lake,a,1\nLake,b,2\nLake,c,7\nLake,d,30\nLake,e,60\nLake,f,900\n"
   with_tool(() => {
-    expect run_command("--curve 240 --sd", input: "site,species,count\n{rows}") == CommandResult {
+    expect run_on(rows, "--curve 240 --sd") == CommandResult {
       stdout: """
         site,size,expected,sd
         Mere,10,1.8246,0.7132
@@ -539,13 +549,13 @@ test "the order of a site's species changes neither its curve nor its rank" with
 }
 
 test "curves and their spread are accurate where many species share a count" with scenarios {
-  var records = "site,species,count\n"
+  var rows = ""
   for site in 0..2 {
-    for rank in 1..=30 { records.add("S{site},sp{rank},{(60 + site) / rank}\n") }
+    for rank in 1..=30 { rows.add("S{site},sp{rank},{(60 + site) / rank}\n") }
   }
 
   with_tool(() => {
-    expect run_command("--curve 50 --sd", input: records) == CommandResult {
+    expect run_on(rows, "--curve 50 --sd") == CommandResult {
       stdout: """
         site,size,expected,sd
         S0,50,18.8358,2.0380
@@ -566,8 +576,7 @@ test "curves and their spread are accurate where many species share a count" wit
 }
 
 test "curves and their spread are accurate for huge counts" with scenarios {
-  records = """
-    site,species,count
+  rows = """
     Reef,sp1,6000000000000000000
     Reef,sp2,2999999999999999994
     Reef,sp3,3
@@ -578,7 +587,7 @@ test "curves and their spread are accurate for huge counts" with scenarios {
     """
 
   with_tool(() => {
-    expect run_command("--curve 4000000000000000000 --sd", input: records) == CommandResult {
+    expect run_on(rows, "--curve 4000000000000000000 --sd") == CommandResult {
       stdout: """
         site,size,expected,sd
         Reef,1000000000000000000,2.6187,0.6882
@@ -592,20 +601,12 @@ test "curves and their spread are accurate for huge counts" with scenarios {
   })
 }
 
-test "the help describes both options" with scenarios {
-  with_tool(() => {
-    help = run_command("--help").stdout
-    expect help.contains("--curve STEP") and help.contains("--sd")
-  })
-}
-
 // ## Leaving out small sites
 
 const birds_with_ditch = birds.replace("Marsh,coot", "Ditch,wren,2\nDitch,coot,1\nMarsh,coot")
 const ditch_left_out = "rarefy: left out site \"Ditch\" (3 individuals)\n"
 
 const flooded = """
-  site,species,count
   Heath,sp1,4
   Flooded meadow,sp1,0
   Dune,sp1,20
@@ -634,7 +635,7 @@ test "a small site is left out and named, and the next smallest sets the size" w
 
 test "a site with exactly the minimum stays, and an empty one is left out" with scenarios {
   with_tool(() => {
-    expect run_command("--min-total 10 --sd", input: flooded) == CommandResult {
+    expect run_on(flooded, "--min-total 10 --sd") == CommandResult {
       stdout: """
         Compared at a sample of 10 individuals
 
@@ -670,10 +671,9 @@ test "a site that's left out has no curve" with scenarios {
 }
 
 test "the size may be above the total of a site that's left out" with scenarios {
-  records =
-    "site,species,count\nPond,sp1,1000\nLake,sp1,1990\nLake,sp2,9\nLake,sp3,1\nPOND,sp2,200\n"
+  rows = "Pond,sp1,1000\nLake,sp1,1990\nLake,sp2,9\nLake,sp3,1\nPOND,sp2,200\n"
   with_tool(() => {
-    expect run_command("--min-total 1201 --size 1500", input: records) == CommandResult {
+    expect run_on(rows, "--min-total 1201 --size 1500") == CommandResult {
       stdout: """
         Compared at a sample of 1,500 individuals
 
@@ -701,18 +701,17 @@ test "if every site is left out, the first of the largest is named" with scenari
   minimum = each("29", "99999999999999999999999", "9".repeat(6000))
   with_tool(() => {
     for tie in ["", "\nCliff,sp1,28"] {
-      expect run_command("--min-total {minimum}", input: flooded + tie)
+      expect run_on(flooded + tie, "--min-total {minimum}")
         == all_left_out("Dune", "28 individuals")
     }
   })
 }
 
 test "the largest total that's allowed is below a minimum of one more" with scenarios {
-  records = "site,species,count\nSea,cod,9223372036854775807\n"
+  rows = "Sea,cod,9223372036854775807\n"
   with_tool(() => {
-    expect run_command("--min-total 9223372036854775807", input: records)
-      == run_command("", input: records)
-    expect run_command("--min-total 9223372036854775808", input: records)
+    expect run_on(rows, "--min-total 9223372036854775807") == run_on(rows)
+    expect run_on(rows, "--min-total 9223372036854775808")
       == all_left_out("Sea", "9,223,372,036,854,775,807 individuals")
   })
 }
@@ -720,7 +719,7 @@ test "the largest total that's allowed is below a minimum of one more" with scen
 test "a minimum hides no fault in the records" with scenarios {
   rows = each("", "Wood,wren,40\nDitch,wren,1\nDitch,coot,x\n", "Wood,wren,40\nDitch,wren,2.5\n")
   with_tool(() => {
-    run = run_command("--min-total 10", input: "site,species,count\n{rows}")
+    run = run_on(rows, "--min-total 10")
     expect run.exit_code == 1 and run == run_on(rows)
   })
 }
@@ -728,7 +727,7 @@ test "a minimum hides no fault in the records" with scenarios {
 test "a mark of presence at a small site is explained" with scenarios {
   rows = "Wood,wren,40\nDitch,wren,1\nDitch,coot,x\n"
   with_tool(() => {
-    run = run_command("--min-total 10", input: "site,species,count\n{rows}")
+    run = run_on(rows, "--min-total 10")
     expect run.exit_code == 1 and run.stdout == ""
     expect run.stderr.contains(`line 4: "coot" at site "Ditch" is marked "x" without a count`)
   })
@@ -749,12 +748,6 @@ test "a minimum that isn't a whole number of at least 1 is a wrong command line"
       run = run_command("birds.csv --min-total {minimum}")
       expect run.exit_code == 2 and run.stdout == "" and run.stderr.contains("min-total")
     }
-  })
-}
-
-test "the help describes the minimum" with scenarios {
-  with_tool(() => {
-    expect run_command("--help").stdout.contains("--min-total N")
   })
 }
 
@@ -780,6 +773,16 @@ fn as_csv(visits: [Visit]) -> Text {
   })
 
   "count,date,species,site\n{rows.join("")}"
+}
+
+data ModelOptions { size: Int? = none, step: Int? = none, min_total: Int? = none, sd: Bool = false }
+
+fn run_visits(visits: [Visit], options: ModelOptions) -> CommandResult {
+  var arguments: Text = if options.sd { "--sd" } else { "" }
+  if options.size is some(size) { arguments.add(" -n {size}") }
+  if options.step is some(step) { arguments.add(" --curve {step}") }
+  if options.min_total is some(minimum) { arguments.add(" --min-total {minimum}") }
+  run_command(arguments, input: as_csv(visits))
 }
 
 fn model_sites(visits: [Visit]) -> List<ModelSite> {
@@ -831,7 +834,7 @@ fn model_sd(site: ModelSite, size: Int) -> Text {
   "{units / 10_000}.{(units % 10_000).zero_pad(4)}"
 }
 
-test "the command agrees with a model" (visits: Visits, requested: SmallSize?, with_sd: Bool)
+test "the table agrees with a model" (visits: Visits, requested: SmallSize?, with_sd: Bool)
     with scenarios {
   sites = model_sites(visits)
   least = sites.map(site => site.counts.sum()).min() else never
@@ -839,8 +842,7 @@ test "the command agrees with a model" (visits: Visits, requested: SmallSize?, w
   size = requested else least
 
   with_tool(() => {
-    options = if requested is none { "" } else { "-n {size}" }
-    run = run_command(if with_sd { "{options} --sd" } else { options }, input: as_csv(visits))
+    run = run_visits(visits, ModelOptions { size: requested, sd: with_sd })
     if least == 0 {
       expect run == refusal(
         "site \"{smallest.name}\" has no individuals, so there's no sample size that all the sites "
@@ -878,15 +880,11 @@ test "the curves agree with a model" (
   var sites = model_sites(visits)
   least = sites.map(site => site.counts.sum()).min() else never
   shared_size = requested else least
-  options = if requested is none { "" } else { "-n {shared_size}" }
 
   with_tool(() => {
-    run = run_command(
-      "--curve {step} {options} {if with_sd { "--sd" } else { "" }}",
-      input: as_csv(visits),
-    )
+    run = run_visits(visits, ModelOptions { size: requested, step, sd: with_sd })
     if least == 0 or shared_size > least {
-      expect run == run_command(options, input: as_csv(visits))
+      expect run == run_visits(visits, ModelOptions { size: requested })
       return
     }
 
@@ -912,10 +910,7 @@ test "a minimum gives what deleting the small sites' rows does, and names those 
   step: SmallSize?,
   with_sd: Bool,
 ) with scenarios {
-  var options: Text = if with_sd { "--sd" } else { "" }
-  if requested is some(size) { options.add(" -n {size}") }
-  if step is some(stride) { options.add(" --curve {stride}") }
-
+  options = ModelOptions { size: requested, step, sd: with_sd }
   sites = model_sites(visits)
   totals = sites.map(site => site.counts.sum())
   most = totals.max() else never
@@ -924,7 +919,7 @@ test "a minimum gives what deleting the small sites' rows does, and names those 
   with_tool(() => {
     // These fall on both sides of each site's total.
     for minimum in totals.filter(total => total > 0) + totals.map(total => total + 1) {
-      run = run_command("--min-total {minimum} {options}", input: as_csv(visits))
+      run = run_visits(visits, ModelOptions { ..options, min_total: minimum })
       if minimum > most {
         expect run == all_left_out(largest.name, most.with_noun("individual"))
         continue
@@ -932,7 +927,7 @@ test "a minimum gives what deleting the small sites' rows does, and names those 
 
       small = sites.filter(site => site.counts.sum() < minimum)
       kept = visits.filter(visit => small.all(site => site.name.lower_ascii() != visit.place.name))
-      by_hand = run_command(options, input: as_csv(kept))
+      by_hand = run_visits(kept, options)
       lines = small.map(site => {
         "rarefy: left out site \"{site.name}\" ({site.counts.sum().with_noun("individual")})\n"
       })

@@ -109,7 +109,7 @@ test "respelling a name in any of the ways that match changes no count" (seen: L
 // ## Names that differ
 
 // The claims take `key` as it is, so only tests notice if it merges names that differ.
-test "other differences do make a new name" {
+test "a different digit, accent, mark or word makes a new name" {
   (one, other) = each(
     ("Plot 1", "Plot 2"),
     ("Plot 1", "Plot 01"),
@@ -125,7 +125,7 @@ test "other differences do make a new name" {
   expect key(one) != key(other)
 }
 
-test "any other character that isn't a space is part of a name" (char: Char) {
+test "any visible character is part of a name" (char: Char) {
   is_invisible = invisible_ranges.any(((first, last)) => first <= Int(char) <= last)
   if is_invisible or char.is_space() or char is '"' | ',' { return }
   expect summary("site,species,count\nWood,ab,1\nWood,a{char}b,2\nWood,{char},3\n")
