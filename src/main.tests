@@ -1,7 +1,7 @@
 // These tests run the real main on a simulated machine.
 import server/scenarios { CommandResult, run_command, start_command, write_file }
 
-const birds = """
+pub const birds = """
   site,species,count
   Wood,wren,40
   Wood,robin,25
@@ -14,16 +14,16 @@ const birds = """
   Marsh,snipe,3
   """
 
-fn with_tool(scene: fn()) {
+pub fn with_tool(scene: fn()) {
   scenarios.run(main, autostart: false, files: [("birds.csv", birds)], scene)
 }
 
 // Runs the command on these rows, under the usual header.
-fn run_on(rows: Str, options: Str = "") -> CommandResult {
+pub fn run_on(rows: Str, options: Str = "") -> CommandResult {
   run_command(options, input: "site,species,count\n{rows}")
 }
 
-fn refusal(message: Str) -> CommandResult {
+pub fn refusal(message: Str) -> CommandResult {
   CommandResult { exit_code: 1, stderr: "rarefy: {message}\n" }
 }
 
@@ -411,7 +411,7 @@ test "a site is quoted only if it holds a comma, a quote or a line break" with s
   })
 }
 
-fn long_curve(site: Str) -> CommandResult {
+pub fn long_curve(site: Str) -> CommandResult {
   refusal("the curve for site \"{site}\" would have more than 10,000 lines. Choose a larger step")
 }
 
@@ -598,354 +598,5 @@ test "curves and their spread are accurate for huge counts" with scenarios {
 
         """,
     }
-  })
-}
-
-// ## Leaving out small sites
-
-const birds_with_ditch = birds.replace("Marsh,coot", "Ditch,wren,2\nDitch,coot,1\nMarsh,coot")
-const ditch_left_out = "rarefy: left out site \"Ditch\" (3 individuals)\n"
-
-const flooded = """
-  Heath,sp1,4
-  Flooded meadow,sp1,0
-  Dune,sp1,20
-  Dune,sp2,6
-  Dune,sp3,1
-  Dune,sp4,1
-  heath,sp2,3
-  Bank,sp1,5
-  Bank,sp2,4
-  HEATH,SP1,2
-  Heath,sp3,1
-  flooded meadow,sp2,0
-  """
-
-fn all_left_out(largest: Str, total: Str) -> CommandResult {
-  refusal("--min-total leaves out every site, since the largest, \"{largest}\", has only {total}")
-}
-
-test "a small site is left out and named, and the next smallest sets the size" with scenarios {
-  with_tool(() => {
-    write_file("ditch.csv", birds_with_ditch)
-    expect run_command("--min-total 10 ditch.csv")
-      == CommandResult { stdout: run_command("birds.csv").stdout, stderr: ditch_left_out }
-  })
-}
-
-test "a site with exactly the minimum stays, and an empty one is left out" with scenarios {
-  with_tool(() => {
-    expect run_on(flooded, "--min-total 10 --sd") == CommandResult {
-      stdout: """
-        Compared at a sample of 10 individuals
-
-        Site   Individuals  Observed species  Expected species  Standard deviation
-        Heath           10                 3            3.0000              0.0000
-        Dune            28                 4            2.6650              0.6854
-
-        """,
-      stderr: """
-        rarefy: left out site "Flooded meadow" (0 individuals)
-        rarefy: left out site "Bank" (9 individuals)
-
-        """,
-    }
-  })
-}
-
-test "a site that's left out has no curve" with scenarios {
-  with_tool(() => {
-    expect run_command("--min-total 4 --curve 25 --sd", input: birds_with_ditch) == CommandResult {
-      stdout: """
-        site,size,expected,sd
-        Marsh,20,4.0000,0.0000
-        Wood,20,3.2134,0.7834
-        Wood,25,3.4551,0.7924
-        Wood,50,4.4077,0.6481
-        Wood,70,5.0000,0.0000
-
-        """,
-      stderr: ditch_left_out,
-    }
-  })
-}
-
-test "the size may be above the total of a site that's left out" with scenarios {
-  rows = "Pond,sp1,1000\nLake,sp1,1990\nLake,sp2,9\nLake,sp3,1\nPOND,sp2,200\n"
-  with_tool(() => {
-    expect run_on(rows, "--min-total 1201 --size 1500") == CommandResult {
-      stdout: """
-        Compared at a sample of 1,500 individuals
-
-        Site  Individuals  Observed species  Expected species
-        Lake        2,000                 3            2.7500
-
-        """,
-      stderr: "rarefy: left out site \"Pond\" (1,200 individuals)\n",
-    }
-  })
-}
-
-test "a refusal is about the sites that remain, and prints only its own message" with scenarios {
-  with_tool(() => {
-    expect run_command("--min-total 10 --size 25", input: birds_with_ditch) == refusal(
-      "the records can't support a sample of 25, since the smallest site, \"Marsh\", has only 20 "
-        + "individuals"
-    )
-    expect run_command("--min-total 10 --curve 1", input: "{birds_with_ditch}\nSea,cod,10001")
-      == long_curve("Sea")
-  })
-}
-
-test "if every site is left out, the first of the largest is named" with scenarios {
-  minimum = each("29", "99999999999999999999999", "9".repeat(6000))
-  with_tool(() => {
-    for tie in ["", "\nCliff,sp1,28"] {
-      expect run_on(flooded + tie, "--min-total {minimum}")
-        == all_left_out("Dune", "28 individuals")
-    }
-  })
-}
-
-test "the largest total that's allowed is below a minimum of one more" with scenarios {
-  rows = "Sea,cod,9223372036854775807\n"
-  with_tool(() => {
-    expect run_on(rows, "--min-total 9223372036854775807") == run_on(rows)
-    expect run_on(rows, "--min-total 9223372036854775808")
-      == all_left_out("Sea", "9,223,372,036,854,775,807 individuals")
-  })
-}
-
-test "a minimum hides no fault in the records" with scenarios {
-  rows = each("", "Wood,wren,40\nDitch,wren,1\nDitch,coot,x\n", "Wood,wren,40\nDitch,wren,2.5\n")
-  with_tool(() => {
-    run = run_on(rows, "--min-total 10")
-    expect run.exit_code == 1 and run == run_on(rows)
-  })
-}
-
-test "a mark of presence at a small site is explained" with scenarios {
-  rows = "Wood,wren,40\nDitch,wren,1\nDitch,coot,x\n"
-  with_tool(() => {
-    run = run_on(rows, "--min-total 10")
-    expect run.exit_code == 1 and run.stdout == ""
-    expect run.stderr.contains(`line 4: "coot" at site "Ditch" is marked "x" without a count`)
-  })
-}
-
-test "a site that's left out gets one whole line, whatever its name" with scenarios {
-  long = "a".repeat(5000)
-  records = "{birds}\n\"{long}\n\u{1b}[2J\",wren,1\n"
-  with_tool(() => {
-    expect run_command("--min-total 2", input: records).stderr
-      == "rarefy: left out site \"{long}\\x0a\\x1b[2J\" (1 individual)\n"
-  })
-}
-
-test "a minimum that isn't a whole number of at least 1 is a wrong command line" with scenarios {
-  with_tool(() => {
-    for minimum in ["0", "-3", "2.5", "ten", "1,200", "5 --min-total 6", ""] {
-      run = run_command("birds.csv --min-total {minimum}")
-      expect run.exit_code == 2 and run.stdout == "" and run.stderr.contains("min-total")
-    }
-  })
-}
-
-// ## The whole command against a model
-// The model is written from the spec and the notes, and calls none of the program's code.
-
-type Place = wood | marsh | heath
-type Bird = wren | robin | owl | jay
-type Few = Int where 0 <= it <= 6
-data Visit { place: Place, bird: Bird, count: Few, in_capitals: Bool }
-type Visits = List<Visit> where 1 <= it.size <= 12
-type SmallSize = Int where 1 <= it <= 8
-
-data ModelSite { name: Text, counts: List<Int> }
-
-fn spelled(name: Str, visit: Visit) -> Text {
-  if visit.in_capitals { name.upper_ascii() } else { name }
-}
-
-fn as_csv(visits: [Visit]) -> Text {
-  rows = visits.map(visit => {
-    "{visit.count},May, {spelled(visit.bird.name, visit)},{spelled(visit.place.name, visit)} \n"
-  })
-
-  "count,date,species,site\n{rows.join("")}"
-}
-
-data ModelOptions { size: Int? = none, step: Int? = none, min_total: Int? = none, sd: Bool = false }
-
-fn run_visits(visits: [Visit], options: ModelOptions) -> CommandResult {
-  var arguments: Text = if options.sd { "--sd" } else { "" }
-  if options.size is some(size) { arguments.add(" -n {size}") }
-  if options.step is some(step) { arguments.add(" --curve {step}") }
-  if options.min_total is some(minimum) { arguments.add(" --min-total {minimum}") }
-  run_command(arguments, input: as_csv(visits))
-}
-
-fn model_sites(visits: [Visit]) -> List<ModelSite> {
-  var sites = List<ModelSite>()
-  for at, first in visits {
-    if visits[..at].any(visit => visit.place == first.place) { continue }
-    here = visits.filter(visit => visit.place == first.place)
-    counts =
-      Bird.all.map(bird => here.sum(visit => if visit.bird == bird { Int(visit.count) } else { 0 }))
-    sites.push(ModelSite { name: spelled(first.place.name, first), counts })
-  }
-
-  sites
-}
-
-fn choose(total: Int, size: Int) -> i128 {
-  var ways: i128 = 1
-  for drawn in 0..size { ways = ways * (total - drawn) / (drawn + 1) }
-  ways
-}
-
-// The site's line, as words, with the exact result rounded to the nearest figure, and a half up.
-fn model_line(site: ModelSite, size: Int) -> List<Text> {
-  total = site.counts.sum()
-  samples = choose(total, size)
-  var found: i128 = 0
-  for count in site.counts { found += samples - choose(total - count, size) }
-
-  units = Int((found * 20_000 + samples) / (2 * samples))
-  figure = "{units / 10_000}.{(units % 10_000).zero_pad(4)}"
-  [site.name, "{total}", "{site.counts.count(count => count > 0)}", figure]
-}
-
-// The exact standard deviation, rounded in the same way.
-fn model_sd(site: ModelSite, size: Int) -> Text {
-  total = site.counts.sum()
-  samples = choose(total, size)
-  var variance: i128 = 0  // This is multiplied by the square of `samples`.
-  for at, a in site.counts {
-    missing = choose(total - a, size)
-    variance += missing * (samples - missing)
-    for b in site.counts[..at] {
-      variance += 2 * (choose(total - a - b, size) * samples - missing * choose(total - b, size))
-    }
-  }
-
-  scaled = variance.mul_div(400_000_000, samples * samples, :floor) else never
-  units = (Int(scaled).isqrt() + 1) / 2
-  "{units / 10_000}.{(units % 10_000).zero_pad(4)}"
-}
-
-test "the table agrees with a model" (visits: Visits, requested: SmallSize?, with_sd: Bool)
-    with scenarios {
-  sites = model_sites(visits)
-  least = sites.map(site => site.counts.sum()).min() else never
-  smallest = sites.first_where(site => site.counts.sum() == least) else never
-  size = requested else least
-
-  with_tool(() => {
-    run = run_visits(visits, ModelOptions { size: requested, sd: with_sd })
-    if least == 0 {
-      expect run == refusal(
-        "site \"{smallest.name}\" has no individuals, so there's no sample size that all the sites "
-          + "share. Remove it to compare the others"
-      )
-    } else if size > least {
-      expect run == refusal(
-        "the records can't support a sample of {size}, since the smallest site, "
-          + "\"{smallest.name}\", has only {least.with_noun("individual")}"
-      )
-    } else {
-      expect run.exit_code == 0 and run.stderr == ""
-      lines = run.stdout.lines()
-      expect lines[0] == "Compared at a sample of {size.with_noun("individual")}"
-
-      shown: List<List<Text>> = lines[3..].map(line => line.words().map(word => "{word}"))
-      var expected = sites.map(site => model_line(site, size))
-      if with_sd {
-        for at, site in sites { expected[at].push(model_sd(site, size)) }
-      }
-
-      // Every figure has one digit before the point, so they sort as text.
-      expected.sort_with((a, b) => a[3] > b[3])
-      expect shown == expected
-    }
-  })
-}
-
-test "the curves agree with a model" (
-  visits: Visits,
-  requested: SmallSize?,
-  step: SmallSize,
-  with_sd: Bool,
-) with scenarios {
-  var sites = model_sites(visits)
-  least = sites.map(site => site.counts.sum()).min() else never
-  shared_size = requested else least
-
-  with_tool(() => {
-    run = run_visits(visits, ModelOptions { size: requested, step, sd: with_sd })
-    if least == 0 or shared_size > least {
-      expect run == run_visits(visits, ModelOptions { size: requested })
-      return
-    }
-
-    var expected = "site,size,expected{if with_sd { ",sd" } else { "" }}\n"
-    sites.sort_with((a, b) => model_line(a, shared_size)[3] > model_line(b, shared_size)[3])
-    for site in sites {
-      end = requested else site.counts.sum()
-      for size in 1..=end {
-        if size % step == 0 or size == shared_size or size == end {
-          expected.add("{site.name},{size},{model_line(site, size)[3]}")
-          expected.add(if with_sd { ",{model_sd(site, size)}\n" } else { "\n" })
-        }
-      }
-    }
-
-    expect run == CommandResult { stdout: expected }
-  })
-}
-
-test "a minimum gives what deleting the small sites' rows does, and names those sites" (
-  visits: Visits,
-  requested: SmallSize?,
-  step: SmallSize?,
-  with_sd: Bool,
-) with scenarios {
-  options = ModelOptions { size: requested, step, sd: with_sd }
-  sites = model_sites(visits)
-  totals = sites.map(site => site.counts.sum())
-  most = totals.max() else never
-  largest = sites.first_where(site => site.counts.sum() == most) else never
-
-  with_tool(() => {
-    // These fall on both sides of each site's total.
-    for minimum in totals.filter(total => total > 0) + totals.map(total => total + 1) {
-      run = run_visits(visits, ModelOptions { ..options, min_total: minimum })
-      if minimum > most {
-        expect run == all_left_out(largest.name, most.with_noun("individual"))
-        continue
-      }
-
-      small = sites.filter(site => site.counts.sum() < minimum)
-      kept = visits.filter(visit => small.all(site => site.name.lower_ascii() != visit.place.name))
-      by_hand = run_visits(kept, options)
-      lines = small.map(site => {
-        "rarefy: left out site \"{site.name}\" ({site.counts.sum().with_noun("individual")})\n"
-      })
-
-      stderr = if by_hand.exit_code == 0 { lines.join("") } else { by_hand.stderr }
-      expect run == CommandResult { ..by_hand, stderr }
-    }
-  })
-}
-
-test "one mark of presence stops the comparison, wherever it is" (earlier: Visits, later: Visits)
-    with scenarios {
-  records = as_csv(earlier) + "x,May,owl,wood\n" + as_csv(later).lines()[1..].join("\n")
-  with_tool(() => {
-    run = run_command("", input: records)
-    expect run.exit_code == 1 and run.stdout == ""
-    expect run.stderr.starts_with(
-      "rarefy: line {earlier.size + 2}: \"owl\" at site \"wood\" is marked \"x\" without a count."
-    )
   })
 }
