@@ -359,244 +359,3 @@ test "output that's lost exits with 3" with scenarios {
     expect process.wait_for_exit(1m) == 3
   })
 }
-
-// ## Curves
-
-test "a curve has the multiples of the step, the shared size and its end" with scenarios {
-  with_tool(() => {
-    expect run_command("--curve 25 birds.csv") == CommandResult {
-      stdout: """
-        site,size,expected
-        Marsh,20,4.0000
-        Wood,20,3.2134
-        Wood,25,3.4551
-        Wood,50,4.4077
-        Wood,70,5.0000
-
-        """,
-    }
-  })
-}
-
-test "a step may be of any length" with scenarios {
-  step = each("71", "9223372036854775807", "9223372036854775808", "9".repeat(6000))
-  with_tool(() => {
-    expect run_command("--curve {step} birds.csv").stdout
-      == "site,size,expected\nMarsh,20,4.0000\nWood,20,3.2134\nWood,70,5.0000\n"
-  })
-}
-
-test "a step that isn't a whole number of at least 1 is a wrong command line" with scenarios {
-  with_tool(() => {
-    for step in ["0", "-3", "2.5", "ten", "1e3", "5 --curve 6", ""] {
-      run = run_command("birds.csv --curve {step}")
-      expect run.exit_code == 2 and run.stdout == "" and run.stderr.contains("curve")
-    }
-  })
-}
-
-test "a site is quoted only if it holds a comma, a quote or a line break" with scenarios {
-  (cell, written) = each(
-    ("a,b", `"a,b"`),
-    (`"5"" pond"`, `"5"" pond"`),
-    ("\"a\nb\"", "\"a\nb\""),
-    ("\"a\rb\"", "\"a\rb\""),
-    (`"a;b c"`, "a;b c"),
-    ("\u{feff}a", "\u{feff}a"),
-    ("=a\tb", "=a\tb"),
-  )
-  with_tool(() => {
-    expect run_command("--curve 5000", input: "site;species;count\r\n{cell};wren;1234\r\n").stdout
-      == "site,size,expected\n{written},1234,1.0000\n"
-  })
-}
-
-pub fn long_curve(site: Str) -> CommandResult {
-  refusal("the curve for site \"{site}\" would have more than 10,000 lines. Choose a larger step")
-}
-
-test "the first site whose curve is too long is named" with scenarios {
-  rows = "Pond,a,2\nPond,b,1\nLake,a,19999\nLake,b,1\nSea,a,50000\nSea,b,1\n"
-  with_tool(() => {
-    expect run_on(rows, "--curve 2") == long_curve("Lake")
-    expect run_on(rows, "--curve 3") == long_curve("Sea")
-    expect run_on(rows, "--curve 1 --size 3").stdout.lines().size == 10
-  })
-}
-
-test "a curve may have 10,000 lines, counting its end and the shared size" with scenarios {
-  (pond, lake, fits) =
-    each((4, 20_000, true), (4, 20_001, false), (3, 19_998, true), (3, 19_999, false))
-  with_tool(() => {
-    run = run_on("Pond,a,{pond}\nLake,a,{lake}\n", "--curve 2")
-    expect if fits { run.stdout.count("Lake") == 10_000 } else { run == long_curve("Lake") }
-  })
-}
-
-test "what the table refuses is refused in the same way with an option" with scenarios {
-  option = each("--curve 5", "--curve 1", "--sd", "--curve 5 --sd")
-  with_tool(() => {
-    expect run_command("{option} --size 25 birds.csv") == run_command("--size 25 birds.csv")
-    for rows in ["", "Sea,cod,900000\nBare,wren,0\n", "Sea,cod,900000\nWood,owl,x\n"] {
-      expect run_on(rows, option) == run_on(rows)
-    }
-  })
-}
-
-test "an empty site stops the curves, and is named" with scenarios {
-  with_tool(() => {
-    run = run_on("Wood,wren,4\nBare,wren,0\n", "--curve 2")
-    expect run.exit_code == 1 and run.stdout == ""
-    expect run.stderr.contains(`site "Bare" has no individuals`)
-  })
-}
-
-// ## Standard deviations
-
-test "--sd adds a column to the table" with scenarios {
-  with_tool(() => {
-    expect run_command("--sd birds.csv") == CommandResult {
-      stdout: """
-        Compared at a sample of 20 individuals
-
-        Site   Individuals  Observed species  Expected species  Standard deviation
-        Marsh           20                 4            4.0000              0.0000
-        Wood            70                 5            3.2134              0.7834
-
-        """,
-    }
-  })
-}
-
-const dune_and_heath = """
-  site;species;count
-  "Dune, ""north""\";sp1;20
-  "Dune, ""north""\";sp2;1
-  "Dune, ""north""\";sp3;1
-  "Dune, ""north""\";sp4;1
-  "Dune, ""north""\";sp5;1
-  "Dune, ""north""\";sp6;1
-  "Dune, ""north""\";sp7;1
-  "Dune, ""north""\";sp8;0
-  Heath;sp1;5
-  Heath;sp2;5
-  Heath;sp3;3
-  heath;SP3;2
-  """
-
-test "--sd adds a column to the curves, whose separator is always a comma" with scenarios {
-  with_tool(() => {
-    expect run_command("--curve 5 --sd", input: dune_and_heath) == CommandResult {
-      stdout: """
-        site,size,expected,sd
-        "Dune, ""north""\",5,2.1538,0.8631
-        "Dune, ""north""\",10,3.3077,1.0659
-        "Dune, ""north""\",15,4.4615,1.0824
-        "Dune, ""north""\",20,5.6154,0.9231
-        "Dune, ""north""\",25,6.7692,0.4213
-        "Dune, ""north""\",26,7.0000,0.0000
-        Heath,5,2.7483,0.4363
-        Heath,10,2.9990,0.0316
-        Heath,15,3.0000,0.0000
-
-        """,
-    }
-  })
-}
-
-test "with --size, the curves end there and are ranked there" with scenarios {
-  records = dune_and_heath.replace(";", ",")
-  with_tool(() => {
-    expect run_command("--curve 1 --size 3 --sd", input: records) == CommandResult {
-      stdout: """
-        site,size,expected,sd
-        Heath,1,1.0000,0.0000
-        Heath,2,1.7143,0.4518
-        Heath,3,2.2088,0.5450
-        "Dune, ""north""\",1,1.0000,0.0000
-        "Dune, ""north""\",2,1.4154,0.4928
-        "Dune, ""north""\",3,1.6846,0.6798
-
-        """,
-    }
-  })
-}
-
-test "the order of a site's species changes neither its curve nor its rank" with scenarios {
-  rows = "Pond,a,10\nMere,a,900\nMere,b,60\nMere,c,30\nMere,d,7\nMere,e,2\nMere,f,1\n"
-    + "Lake,a,1\nLake,b,2\nLake,c,7\nLake,d,30\nLake,e,60\nLake,f,900\n"
-  with_tool(() => {
-    expect run_on(rows, "--curve 240 --sd") == CommandResult {
-      stdout: """
-        site,size,expected,sd
-        Mere,10,1.8246,0.7132
-        Mere,240,4.5169,0.7410
-        Mere,480,5.1998,0.6753
-        Mere,720,5.6417,0.5231
-        Mere,960,5.9584,0.1999
-        Mere,1000,6.0000,0.0000
-        Lake,10,1.8246,0.7132
-        Lake,240,4.5169,0.7410
-        Lake,480,5.1998,0.6753
-        Lake,720,5.6417,0.5231
-        Lake,960,5.9584,0.1999
-        Lake,1000,6.0000,0.0000
-        Pond,10,1.0000,0.0000
-
-        """,
-    }
-  })
-}
-
-test "curves and their spread are accurate where many species share a count" with scenarios {
-  var rows = ""
-  for site in 0..2 {
-    for rank in 1..=30 { rows.add("S{site},sp{rank},{(60 + site) / rank}\n") }
-  }
-
-  with_tool(() => {
-    expect run_on(rows, "--curve 50 --sd") == CommandResult {
-      stdout: """
-        site,size,expected,sd
-        S0,50,18.8358,2.0380
-        S0,100,25.3798,1.7222
-        S0,150,28.5130,1.1159
-        S0,200,29.8130,0.4244
-        S0,231,30.0000,0.0000
-        S1,50,18.7949,2.0394
-        S1,100,25.3413,1.7272
-        S1,150,28.4861,1.1247
-        S1,200,29.8018,0.4365
-        S1,231,30.0000,0.0000
-        S1,232,30.0000,0.0000
-
-        """,
-    }
-  })
-}
-
-test "curves and their spread are accurate for huge counts" with scenarios {
-  rows = """
-    Reef,sp1,6000000000000000000
-    Reef,sp2,2999999999999999994
-    Reef,sp3,3
-    Reef,sp4,2
-    Reef,sp5,1
-    Lagoon,sp1,999999999999999999
-    Lagoon,sp2,1
-    """
-
-  with_tool(() => {
-    expect run_on(rows, "--curve 4000000000000000000 --sd") == CommandResult {
-      stdout: """
-        site,size,expected,sd
-        Reef,1000000000000000000,2.6187,0.6882
-        Reef,4000000000000000000,3.9643,0.7761
-        Reef,8000000000000000000,4.8752,0.3352
-        Reef,9000000000000000000,5.0000,0.0000
-        Lagoon,1000000000000000000,2.0000,0.0000
-
-        """,
-    }
-  })
-}

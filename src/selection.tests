@@ -1,6 +1,7 @@
 // These try --min-total on the whole command. model.tests tries it on generated records.
 import server/scenarios { CommandResult, run_command, write_file }
-import ./main { birds, long_curve, refusal, run_on, with_tool }
+import ./curves { long_curve }
+import ./main { birds, refusal, run_on, with_tool }
 
 const birds_with_ditch = birds.replace("Marsh,coot", "Ditch,wren,2\nDitch,coot,1\nMarsh,coot")
 const ditch_left_out = "rarefy: left out site \"Ditch\" (3 individuals)\n"

@@ -1,4 +1,6 @@
+import server/scenarios { CommandResult, run_command }
 import ./exact { species_in_each_sample, ways_to_draw }
+import ./main { run_on, with_tool }
 import ./series_variance
 
 fn figure(counts: [Count], size: Count) -> Text { deviation(counts, size, counts.sum()).text() }
@@ -84,4 +86,128 @@ test "a site of singletons has no spread at any size, however rich it is" {
 // Two individuals are of one species with a chance of about 1 / 5,000.
 test "a small spread isn't lost among 5,000 huge counts" {
   expect figure(List.filled(5000, 1_000_000_000_000_000), 2) == "0.0141"
+}
+
+// ## The whole command
+
+test "--sd adds a column to the table" with scenarios {
+  with_tool(() => {
+    expect run_command("--sd birds.csv") == CommandResult {
+      stdout: """
+        Compared at a sample of 20 individuals
+
+        Site   Individuals  Observed species  Expected species  Standard deviation
+        Marsh           20                 4            4.0000              0.0000
+        Wood            70                 5            3.2134              0.7834
+
+        """,
+    }
+  })
+}
+
+const dune_and_heath = """
+  site;species;count
+  "Dune, ""north""\";sp1;20
+  "Dune, ""north""\";sp2;1
+  "Dune, ""north""\";sp3;1
+  "Dune, ""north""\";sp4;1
+  "Dune, ""north""\";sp5;1
+  "Dune, ""north""\";sp6;1
+  "Dune, ""north""\";sp7;1
+  "Dune, ""north""\";sp8;0
+  Heath;sp1;5
+  Heath;sp2;5
+  Heath;sp3;3
+  heath;SP3;2
+  """
+
+test "--sd adds a column to the curves, whose separator is always a comma" with scenarios {
+  with_tool(() => {
+    expect run_command("--curve 5 --sd", input: dune_and_heath) == CommandResult {
+      stdout: """
+        site,size,expected,sd
+        "Dune, ""north""\",5,2.1538,0.8631
+        "Dune, ""north""\",10,3.3077,1.0659
+        "Dune, ""north""\",15,4.4615,1.0824
+        "Dune, ""north""\",20,5.6154,0.9231
+        "Dune, ""north""\",25,6.7692,0.4213
+        "Dune, ""north""\",26,7.0000,0.0000
+        Heath,5,2.7483,0.4363
+        Heath,10,2.9990,0.0316
+        Heath,15,3.0000,0.0000
+
+        """,
+    }
+  })
+}
+
+test "with --size, the curves end there and are ranked there" with scenarios {
+  records = dune_and_heath.replace(";", ",")
+  with_tool(() => {
+    expect run_command("--curve 1 --size 3 --sd", input: records) == CommandResult {
+      stdout: """
+        site,size,expected,sd
+        Heath,1,1.0000,0.0000
+        Heath,2,1.7143,0.4518
+        Heath,3,2.2088,0.5450
+        "Dune, ""north""\",1,1.0000,0.0000
+        "Dune, ""north""\",2,1.4154,0.4928
+        "Dune, ""north""\",3,1.6846,0.6798
+
+        """,
+    }
+  })
+}
+
+test "curves and their spread are accurate where many species share a count" with scenarios {
+  var rows = ""
+  for site in 0..2 {
+    for rank in 1..=30 { rows.add("S{site},sp{rank},{(60 + site) / rank}\n") }
+  }
+
+  with_tool(() => {
+    expect run_on(rows, "--curve 50 --sd") == CommandResult {
+      stdout: """
+        site,size,expected,sd
+        S0,50,18.8358,2.0380
+        S0,100,25.3798,1.7222
+        S0,150,28.5130,1.1159
+        S0,200,29.8130,0.4244
+        S0,231,30.0000,0.0000
+        S1,50,18.7949,2.0394
+        S1,100,25.3413,1.7272
+        S1,150,28.4861,1.1247
+        S1,200,29.8018,0.4365
+        S1,231,30.0000,0.0000
+        S1,232,30.0000,0.0000
+
+        """,
+    }
+  })
+}
+
+test "curves and their spread are accurate for huge counts" with scenarios {
+  rows = """
+    Reef,sp1,6000000000000000000
+    Reef,sp2,2999999999999999994
+    Reef,sp3,3
+    Reef,sp4,2
+    Reef,sp5,1
+    Lagoon,sp1,999999999999999999
+    Lagoon,sp2,1
+    """
+
+  with_tool(() => {
+    expect run_on(rows, "--curve 4000000000000000000 --sd") == CommandResult {
+      stdout: """
+        site,size,expected,sd
+        Reef,1000000000000000000,2.6187,0.6882
+        Reef,4000000000000000000,3.9643,0.7761
+        Reef,8000000000000000000,4.8752,0.3352
+        Reef,9000000000000000000,5.0000,0.0000
+        Lagoon,1000000000000000000,2.0000,0.0000
+
+        """,
+    }
+  })
 }
