@@ -1,5 +1,6 @@
-// These tests run the real main on a simulated machine.
-import server/scenarios { CommandResult, run_command, start_command, write_file }
+// These tests run the real main on a simulated machine, for the table and the command line. Other
+// modules' tests import the helpers here, to try their own part of the whole command.
+import server/scenarios { CommandResult, run_command, start_command }
 
 pub const birds = """
   site,species,count
@@ -137,189 +138,6 @@ test "a size of any length is refused, with the smallest site named" (leading: u
       "the records can't support a sample of {size.with_commas()}, since the smallest site, "
         + "\"Marsh\", has only 20 individuals"
     )
-  })
-}
-
-test "a species marked present without a count stops the comparison" with scenarios {
-  (cell, mark) = each(("x", `marked "x"`), ("", "listed"))
-  with_tool(() => {
-    expect run_on("Wood,wren,4\nMarsh,coot,{cell}\n") == refusal(
-      "line 3: \"coot\" at site \"Marsh\" is {mark} without a count. Rarefaction samples "
-        + "individuals, so knowing that a species was present isn't enough. Enter how many were "
-        + "counted, or 0 if it was absent"
-    )
-  })
-}
-
-fn ditto_refusal(line: Int) -> CommandResult {
-  refusal(
-    "line {line}: a quote stands alone in a cell, as a ditto mark does. CSV would take everything "
-      + "up to the next quote for one cell, so write out what it stands for"
-  )
-}
-
-test "a pair of ditto marks can't hide a row" with scenarios {
-  rows = each(
-    "Wood,wren,10,rain\nWood,jay,2,\"\nWood,owl,x,\"\n",
-    "Wood,wren,10,rain\nWood,jay,2,\"\nWood,owl,3,\"\n",
-    "Wood,wren,10,\nMarsh,\",2,\nHeath,\",3,\n",
-    "Wood,wren,10,\n\",jay,2,\n\",owl,3,\n",
-  )
-  with_tool(() => {
-    expect run_command("", input: "site,species,count,note\n{rows}") == ditto_refusal(line: 3)
-  })
-}
-
-test "ditto marks beside a no-break space, a tab or a zero-width space can't hide a row"
-    with scenarios {
-  (options, records) = each(
-    ("--min-total 5", "site,species,count\nWood,wren,10\nMarsh,\"\u{a0},2\nHeath,\",30\n"),
-    ("", "site,species,count,note\nWood,wren,10,rain\nWood,jay,2,\"\u{200b}\nWood,owl,x,\t\"\n"),
-  )
-  with_tool(() => {
-    expect run_command(options, input: records) == ditto_refusal(line: 3)
-  })
-}
-
-test "a species of NA is refused as a missing name, even at a small site" with scenarios {
-  records =
-    "\"site\",\"species\",\"count\"\n\"Wood\",\"wren\",5\n\"Wood\",\"jay\",2\n\"Ditch\",NA,1\n"
-  with_tool(() => {
-    expect run_command("--min-total 5", input: records) == refusal(
-      "line 4: the species is NA, which is taken for a missing name. Enter the species' name"
-    )
-  })
-}
-
-test "NA is a good site or note, and Na is a good species" with scenarios {
-  rows = "NA,Na,3,\"\train, wind,\nthen sun, and fog\t\"\nNA,wren,1,NA\nWood,wren,2,\n"
-  with_tool(() => {
-    expect run_command("", input: "site,species,count,note\n{rows}") == CommandResult {
-      stdout: """
-        Compared at a sample of 2 individuals
-
-        Site  Individuals  Observed species  Expected species
-        NA              4                 2            1.5000
-        Wood            2                 1            1.0000
-
-        """,
-    }
-  })
-}
-
-test "NA with an invisible character beside it is a species" with scenarios {
-  records = "site|species|count\nWood|wren|5\nWood|NA\u{200b}|1\nMarsh|coot|3\n"
-  with_tool(() => {
-    expect run_command("", input: records) == CommandResult {
-      stdout: """
-        Compared at a sample of 3 individuals
-
-        Site   Individuals  Observed species  Expected species
-        Wood             6                 2            1.5000
-        Marsh            3                 1            1.0000
-
-        """,
-    }
-  })
-}
-
-test "a spreadsheet's export is compared, with its empty rows and spare column" with scenarios {
-  records = "\u{feff}Count\tDate\tSpecies\tSITE\r\n\t\t\t\r\n1200\tMay\twren\tWood\r\n"
-    + "700\tMay\tcoot\tMarsh\r\n3\tMay\tJay\twood\r\n301\tMay\tsnipe\tMarsh\r\n"
-    + "0\tMay\towl\tWood\r\n001\tMay\tjay\tWood\r\n\r\n"
-  with_tool(() => {
-    expect run_command("--sd -", input: records) == CommandResult {
-      stdout: """
-        Compared at a sample of 1,001 individuals
-
-        Site   Individuals  Observed species  Expected species  Standard deviation
-        Marsh        1,001                 2            2.0000              0.0000
-        Wood         1,204                 2            1.9992              0.0281
-
-        """,
-    }
-  })
-}
-
-test "a site whose rows add up to more than the largest total is refused" with scenarios {
-  with_tool(() => {
-    expect run_on("Sea,cod,9223372036854775807\nPond,newt,2\nsea,eel,1\n")
-      == refusal("line 4: site \"sea\" has more than 9,223,372,036,854,775,807 individuals")
-  })
-}
-
-test "records that are empty, malformed or not UTF-8 are explained" with scenarios {
-  with_tool(() => {
-    expect run_on("") == refusal("there are no records to compare")
-    expect run_on("Wood,wren,4\nBare,wren,0\n") == refusal(
-      "site \"Bare\" has no individuals, so there's no sample size that all the sites share. "
-        + "Remove it to compare the others"
-    )
-    expect run_on("Wood,wren,2.5\n") == refusal(
-      "line 2: the count of \"wren\" at site \"Wood\" is \"2.5\". It has to be a whole number, "
-        + "written in digits alone"
-    )
-    expect run_on("Wood,wren,1,200\n")
-      == refusal("line 2: the row has 4 cells, but the header has 3")
-    expect run_on("Wood,,1\n") == refusal("line 2: the species is blank")
-    expect run_on("\"Wood,wren,1\n") == refusal("line 2: a quote isn't closed")
-    expect run_on("Wood,wren,9223372036854775808\n")
-      == refusal("line 2: site \"Wood\" has more than 9,223,372,036,854,775,807 individuals")
-    expect run_command("", input: "Wood,wren,1\n") == refusal(
-      "line 1: there's no \"site\" column. The first row has to name site, species and count"
-    )
-
-    expect run_command("", input: "site,species,count,count\n")
-      == refusal("line 1: there's more than one \"count\" column")
-
-    write_file("latin1.csv", [u8('P'), 'r', 0xe9])
-    expect run_command("latin1.csv")
-      == refusal("the records aren't UTF-8. Save them as CSV in UTF-8")
-  })
-}
-
-test "a control character doesn't make another site or species" with scenarios {
-  rows = "Wood,wren,5\nWood,wren\u{7f},1\nWo\u{2}od,wr\u{0}en,1\nWood,\u{9d}jay,1\nWood,jay,2\n"
-  with_tool(() => {
-    expect run_on("{rows}Marsh,coot,4\nMarsh,heron,1\n", "--sd") == CommandResult {
-      stdout: """
-        Compared at a sample of 5 individuals
-
-        Site   Individuals  Observed species  Expected species  Standard deviation
-        Marsh            5                 2            2.0000              0.0000
-        Wood            10                 2            1.9167              0.2764
-
-        """,
-    }
-
-    expect run_on("Wood,wren,5\nWood,\u{7f},1\n") == refusal("line 3: the species is blank")
-  })
-}
-
-test "a curly apostrophe or a typeset hyphen doesn't make another site or species" with scenarios {
-  rows = """
-    St Mary\u{2019}s,Cetti's warbler,5
-    St Mary's,Cetti\u{2019}s warbler,1
-    St Mary's,long-tailed tit,2
-    st mary\u{2018}s,long\u{2013}tailed tit,1
-    St Mary's,long\u{2011}tailed tit,1
-    Wood,Cetti's warbler,1
-    Wood,Cettis warbler,1
-    Wood,long\u{2010}tailed tit,1
-    Wood,long tailed tit,1
-    """
-
-  with_tool(() => {
-    expect run_on(rows) == CommandResult {
-      stdout: """
-        Compared at a sample of 4 individuals
-
-        Site       Individuals  Observed species  Expected species
-        Wood                 4                 4            4.0000
-        St Mary\u{2019}s           10                 2            1.9238
-
-        """,
-    }
   })
 }
 

@@ -1,6 +1,8 @@
 // Most of these go through `records.read`, so that they also check that it applies each rule.
+import server/scenarios { CommandResult, run_command }
 import ./chance { Count }
 import ./characters { char_at, chars_in, invisible_ranges }
+import ./main { refusal, run_on, with_tool }
 import ./records { Column, Invalid, problem_in, summary }
 import ./survey { Survey }
 
@@ -149,4 +151,92 @@ test "a species of NA is a missing name, whatever its spaces, its quotes and its
 test "a species that's only like NA is a name" {
   species = each("Na", "nA", "na", "N A", "N/A", "NA 1", "NaN", "NA\u{200b}")
   expect summary("site,species,count\nWood,wren,5\nWood,{species},1\n") == ["Wood: [5, 1]"]
+}
+
+// ## The whole command
+
+test "a control character doesn't make another site or species" with scenarios {
+  rows = "Wood,wren,5\nWood,wren\u{7f},1\nWo\u{2}od,wr\u{0}en,1\nWood,\u{9d}jay,1\nWood,jay,2\n"
+  with_tool(() => {
+    expect run_on("{rows}Marsh,coot,4\nMarsh,heron,1\n", "--sd") == CommandResult {
+      stdout: """
+        Compared at a sample of 5 individuals
+
+        Site   Individuals  Observed species  Expected species  Standard deviation
+        Marsh            5                 2            2.0000              0.0000
+        Wood            10                 2            1.9167              0.2764
+
+        """,
+    }
+
+    expect run_on("Wood,wren,5\nWood,\u{7f},1\n") == refusal("line 3: the species is blank")
+  })
+}
+
+test "a curly apostrophe or a typeset hyphen doesn't make another site or species" with scenarios {
+  rows = """
+    St Mary\u{2019}s,Cetti's warbler,5
+    St Mary's,Cetti\u{2019}s warbler,1
+    St Mary's,long-tailed tit,2
+    st mary\u{2018}s,long\u{2013}tailed tit,1
+    St Mary's,long\u{2011}tailed tit,1
+    Wood,Cetti's warbler,1
+    Wood,Cettis warbler,1
+    Wood,long\u{2010}tailed tit,1
+    Wood,long tailed tit,1
+    """
+
+  with_tool(() => {
+    expect run_on(rows) == CommandResult {
+      stdout: """
+        Compared at a sample of 4 individuals
+
+        Site       Individuals  Observed species  Expected species
+        Wood                 4                 4            4.0000
+        St Mary\u{2019}s           10                 2            1.9238
+
+        """,
+    }
+  })
+}
+
+test "a species of NA is refused as a missing name, even at a small site" with scenarios {
+  text = "\"site\",\"species\",\"count\"\n\"Wood\",\"wren\",5\n\"Wood\",\"jay\",2\n\"Ditch\",NA,1\n"
+  with_tool(() => {
+    expect run_command("--min-total 5", input: text) == refusal(
+      "line 4: the species is NA, which is taken for a missing name. Enter the species' name"
+    )
+  })
+}
+
+test "NA is a good site or note, and Na is a good species" with scenarios {
+  rows = "NA,Na,3,\"\train, wind,\nthen sun, and fog\t\"\nNA,wren,1,NA\nWood,wren,2,\n"
+  with_tool(() => {
+    expect run_command("", input: "site,species,count,note\n{rows}") == CommandResult {
+      stdout: """
+        Compared at a sample of 2 individuals
+
+        Site  Individuals  Observed species  Expected species
+        NA              4                 2            1.5000
+        Wood            2                 1            1.0000
+
+        """,
+    }
+  })
+}
+
+test "NA with an invisible character beside it is a species" with scenarios {
+  text = "site|species|count\nWood|wren|5\nWood|NA\u{200b}|1\nMarsh|coot|3\n"
+  with_tool(() => {
+    expect run_command("", input: text) == CommandResult {
+      stdout: """
+        Compared at a sample of 3 individuals
+
+        Site   Individuals  Observed species  Expected species
+        Wood             6                 2            1.5000
+        Marsh            3                 1            1.0000
+
+        """,
+    }
+  })
 }

@@ -1,4 +1,6 @@
+import server/scenarios { CommandResult, run_command, write_file }
 import ./characters { char_at, chars_in, invisible_ranges, space_ranges }
+import ./main { refusal, run_on, with_tool }
 
 pub fn summary(text: Str) -> List<Text> {
   read(text).sites.values().map(site => "{site.name}: {site.counts.values()}")
@@ -253,4 +255,102 @@ test "a quoted note may hold anything, unless it has the shape of two ditto mark
     text = "site#species#count#note\nWood#wren#3#\"{pad}{note}{pad}\"\nWood#jay#1#\"\"\"\"\n"
     expect summary(text.replace("#", separator.text)) == ["Wood: [3, 1]"]
   }
+}
+
+// ## The whole command
+
+test "a spreadsheet's export is compared, with its empty rows and spare column" with scenarios {
+  records = "\u{feff}Count\tDate\tSpecies\tSITE\r\n\t\t\t\r\n1200\tMay\twren\tWood\r\n"
+    + "700\tMay\tcoot\tMarsh\r\n3\tMay\tJay\twood\r\n301\tMay\tsnipe\tMarsh\r\n"
+    + "0\tMay\towl\tWood\r\n001\tMay\tjay\tWood\r\n\r\n"
+  with_tool(() => {
+    expect run_command("--sd -", input: records) == CommandResult {
+      stdout: """
+        Compared at a sample of 1,001 individuals
+
+        Site   Individuals  Observed species  Expected species  Standard deviation
+        Marsh        1,001                 2            2.0000              0.0000
+        Wood         1,204                 2            1.9992              0.0281
+
+        """,
+    }
+  })
+}
+
+test "a species marked present without a count stops the comparison" with scenarios {
+  (cell, mark) = each(("x", `marked "x"`), ("", "listed"))
+  with_tool(() => {
+    expect run_on("Wood,wren,4\nMarsh,coot,{cell}\n") == refusal(
+      "line 3: \"coot\" at site \"Marsh\" is {mark} without a count. Rarefaction samples "
+        + "individuals, so knowing that a species was present isn't enough. Enter how many were "
+        + "counted, or 0 if it was absent"
+    )
+  })
+}
+
+fn ditto_refusal(line: Int) -> CommandResult {
+  refusal(
+    "line {line}: a quote stands alone in a cell, as a ditto mark does. CSV would take everything "
+      + "up to the next quote for one cell, so write out what it stands for"
+  )
+}
+
+test "a pair of ditto marks can't hide a row" with scenarios {
+  rows = each(
+    "Wood,wren,10,rain\nWood,jay,2,\"\nWood,owl,x,\"\n",
+    "Wood,wren,10,rain\nWood,jay,2,\"\nWood,owl,3,\"\n",
+    "Wood,wren,10,\nMarsh,\",2,\nHeath,\",3,\n",
+    "Wood,wren,10,\n\",jay,2,\n\",owl,3,\n",
+  )
+  with_tool(() => {
+    expect run_command("", input: "site,species,count,note\n{rows}") == ditto_refusal(line: 3)
+  })
+}
+
+test "ditto marks beside a no-break space, a tab or a zero-width space can't hide a row"
+    with scenarios {
+  (options, records) = each(
+    ("--min-total 5", "site,species,count\nWood,wren,10\nMarsh,\"\u{a0},2\nHeath,\",30\n"),
+    ("", "site,species,count,note\nWood,wren,10,rain\nWood,jay,2,\"\u{200b}\nWood,owl,x,\t\"\n"),
+  )
+  with_tool(() => {
+    expect run_command(options, input: records) == ditto_refusal(line: 3)
+  })
+}
+
+test "records that are empty, malformed or not UTF-8 are explained" with scenarios {
+  with_tool(() => {
+    expect run_on("") == refusal("there are no records to compare")
+    expect run_on("Wood,wren,4\nBare,wren,0\n") == refusal(
+      "site \"Bare\" has no individuals, so there's no sample size that all the sites share. "
+        + "Remove it to compare the others"
+    )
+    expect run_on("Wood,wren,2.5\n") == refusal(
+      "line 2: the count of \"wren\" at site \"Wood\" is \"2.5\". It has to be a whole number, "
+        + "written in digits alone"
+    )
+    expect run_on("Wood,wren,1,200\n")
+      == refusal("line 2: the row has 4 cells, but the header has 3")
+    expect run_on("Wood,,1\n") == refusal("line 2: the species is blank")
+    expect run_on("\"Wood,wren,1\n") == refusal("line 2: a quote isn't closed")
+    expect run_on("Wood,wren,9223372036854775808\n")
+      == refusal("line 2: site \"Wood\" has more than 9,223,372,036,854,775,807 individuals")
+    expect run_command("", input: "Wood,wren,1\n") == refusal(
+      "line 1: there's no \"site\" column. The first row has to name site, species and count"
+    )
+
+    expect run_command("", input: "site,species,count,count\n")
+      == refusal("line 1: there's more than one \"count\" column")
+
+    write_file("latin1.csv", [u8('P'), 'r', 0xe9])
+    expect run_command("latin1.csv")
+      == refusal("the records aren't UTF-8. Save them as CSV in UTF-8")
+  })
+}
+
+test "a site whose rows add up to more than the largest total is refused" with scenarios {
+  with_tool(() => {
+    expect run_on("Sea,cod,9223372036854775807\nPond,newt,2\nsea,eel,1\n")
+      == refusal("line 4: site \"sea\" has more than 9,223,372,036,854,775,807 individuals")
+  })
 }
