@@ -28,6 +28,5 @@
   a line break at the other, as `","` does. Other spaces and invisible characters at its ends are
   passed over. Any other quoted cell may run over several lines.
 - Beside a ditto mark, or in a name in a curve, a line break means a line feed or a carriage return.
-- A size below 1 is a wrong command line.
 - Only the first fault is reported, and one in the records or the size comes before a curve that's too
   long. If several sites share the smallest total, a refusal names the first.
