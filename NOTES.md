@@ -29,4 +29,4 @@
   passed over. Any other quoted cell may run over several lines.
 - Beside a ditto mark, or in a name in a curve, a line break means a line feed or a carriage return.
 - Only the first fault is reported, and one in the records or the size comes before a curve that's too
-  long. If several sites share the smallest total, a refusal names the first.
+  long. If several sites share the smallest or the largest total, a refusal names the first.

@@ -34,7 +34,7 @@ first, and sites that show the same figure keep the order of the records.
 
 With no file, or `-`, the program reads standard input. It exits with 1 if it refuses the records or what
 you asked of them, and with 2 for a wrong command line or a file that can't be read. It exits with 3 if
-it couldn't write the results, or the names of the sites that were left out.
+it couldn't write the results, or held them back because it couldn't name the sites that were left out.
 
 ## Options
 
@@ -54,8 +54,8 @@ set the size for all. Without it, a site where nothing was counted stops the com
     Wood           70                 5            5.0000
 
 The other sites get the results that they'd get if you deleted those rows, though a fault in any row still
-stops the comparison. The sites that are left out are named on standard error, in the order of the
-records, and no results are printed until they have been. If no site would remain, the largest is named.
+stops the comparison. When there are results, the sites that were left out are first named on standard
+error, in the order of the records. If no site would remain, the largest is named in a refusal.
 
 **`--sd`** adds the standard deviation of the number of species, over all samples of that size (Heck, van
 Belle and Simberloff, 1975). It's the spread among samples of your records, and not a confidence interval
